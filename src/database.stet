@@ -1,0 +1,23 @@
+// The tables, and the rules that the database keeps for every route.
+import server/db
+import server/idempotency_sql
+
+pub type Migrations {}
+
+// At startup the server runs any of these that it hasn't run before. To change a table, add a step
+// at the end, and never edit one that has run.
+pub Migrations is db.Schema {
+  steps = [
+    db.app_id("d1d9074a674015a4"),
+    idempotency_sql.create_table,
+    db.step(
+      "create_room",
+      """
+        create table room (
+          id bigserial primary key,
+          name text not null unique,
+          cleaning_nights integer not null check (cleaning_nights between 1 and 7))
+        """,
+    ),
+  ]
+}
