@@ -19,5 +19,15 @@ pub Migrations is db.Schema {
           cleaning_nights integer not null check (cleaning_nights between 1 and 7))
         """,
     ),
+    db.step(
+      "create_employer",
+      """
+        create table employer (
+          id bigserial primary key,
+          name text not null unique,
+          nightly_rate numeric(7, 2) not null check (nightly_rate >= 0),
+          token_hash bytea unique)
+        """,
+    ),
   ]
 }

@@ -11,14 +11,16 @@ import server/http
 import ./access { Role }
 import ./database
 import ./rooms
+import ./employers
 
 fn add_routes(edit router: http.Router<Text>) {
   rooms.add_routes(edit router)
+  employers.add_routes(edit router)
   router.health("/healthz", () => true)
 }
 
 // HOSTS lists the names that the server answers to, and DATABASE_URL names the database.
-fn main() {
+pub fn main() {
   system.private_file_modes()
   host = settings.host("HOST") else "127.0.0.1"
   port = settings.port("PORT") else 8080
