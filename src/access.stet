@@ -1,13 +1,16 @@
 // Who is calling, and which rows they may reach. A statement takes each table from one of these
 // functions, and the library adds the owner's condition, so a handler can't forget it.
 
+import error
 import json { Json }
 import keys
 import sql { Row }
 import server/auth
-import server/http { MaybeStaff, Staff }
+import server/db { Tx }
+import server/http { MaybeStaff, SignedIn, Staff }
 import server/row_ids { Id }
 import server/tables
+import server/verbs
 
 // ## Callers
 
@@ -18,6 +21,17 @@ pub type Manager = Staff<Text>
 
 // The manager, who sees every employer's rows, or an employer, who sees only its own.
 pub type Viewer = MaybeStaff<Text>
+
+// An employer, and not the manager, who has no workers.
+pub check AsEmployer { caller: SignedIn<Text> }
+
+pub AsEmployer is verbs.Caller<Text> {
+  checks = ["employer"]
+  fn admit(take by: SignedIn<Text>, _given: (), edit _tx: verbs.NoDatabase) -> AsEmployer {
+    if by.role != Int(Role.employer) { fail error.forbidden("Only an employer may do that.") }
+    AsEmployer { caller: by }
+  }
+}
 
 // Employers are numbered from 1, so this is nobody else's id.
 const manager_id: Str = "0"
@@ -80,4 +94,30 @@ pub Rooms is row_ids.Table {
 
 pub fn rooms_for_manager(manager: Manager) -> sql.Writable<Rooms, sql.Everyone> {
   Rooms.whole().for_staff(manager)
+}
+
+// ## Workers
+
+pub type Workers {}
+
+Workers is tables.OfMember {
+  name = "worker"
+  member_column = "employer_id"
+}
+
+pub Workers is row_ids.Table {
+  Key = Int
+  fn column() -> row_ids.Column { Workers.whole().ids_in("id") }
+}
+
+// Waits for this employer's other changes that call this, so that a count of its rows stays true.
+pub fn lock_employer(edit tx: Tx, employer: AsEmployer) { tx.lock(employer.caller.owner()) }
+
+pub fn own_workers(employer: AsEmployer) -> sql.Writable<Workers> {
+  Workers.writable(employer.caller.owner())
+}
+
+pub fn visible_workers(viewer: Viewer) -> sql.Rows<Workers> {
+  if viewer.staff is some(manager) { return Workers.whole().for_staff(manager).read_only() }
+  Workers.readable(viewer.caller.owner())
 }

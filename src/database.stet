@@ -29,5 +29,15 @@ pub Migrations is db.Schema {
           token_hash bytea unique)
         """,
     ),
+    db.step(
+      "create_worker",
+      """
+        create table worker (
+          id bigserial primary key,
+          employer_id bigint not null references employer,
+          name text not null,
+          unique (employer_id, id))
+        """,
+    ),
   ]
 }

@@ -12,10 +12,12 @@ import ./access { Role }
 import ./database
 import ./rooms
 import ./employers
+import ./workers
 
 fn add_routes(edit router: http.Router<Text>) {
   rooms.add_routes(edit router)
   employers.add_routes(edit router)
+  workers.add_routes(edit router)
   router.health("/healthz", () => true)
 }
 

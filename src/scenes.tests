@@ -2,6 +2,7 @@
 // clock.
 import json
 import keys { FakeKeys }
+import sql
 import server/db { Schema }
 import server/scenarios { TestClient, as_user }
 import server/test_db
@@ -29,4 +30,15 @@ pub fn new_employer(name: Str) -> TestClient {
     .post("/employers", "\{\"name\":{json.quote(name)},\"nightly_rate\":150.50}")
     .int_at("id")
   with_token(name, manager().post("/employers/{id}/token", "").text_at("token"))
+}
+
+pub fn new_worker(employer: TestClient, name: Str) -> Int {
+  employer.post("/workers", json.object().text("name", name).finish()).int_at("id")
+}
+
+// Writes straight to the scene's database, as another program might.
+pub fn run_sql(statement: Sql) {
+  with db.Pool = db.new_pool(), db.Db = test_db.of_scene() {
+    db.transaction(tx => tx.execute(db.unchecked(statement)))
+  }
 }

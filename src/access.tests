@@ -1,0 +1,24 @@
+import server/access_test { Customer }
+import server/scenarios
+import ./scenes { manager, new_employer, new_worker, with_server }
+
+with scenarios
+with Keys, keys.KeyChecks = scenes.server_keys()
+
+fn set_up_employer(name: Str) -> Customer {
+  employer = new_employer(name)
+  for i in 1..=2 { _ = new_worker(employer, "{name}'s worker {i}") }
+
+  Customer {
+    people: [employer],
+    staff: [manager()],
+    staff_only: ["POST /employers", "POST /employers/:id/token", "/rooms/*"],
+  }
+}
+
+// This finds each route by itself, and fails if one employer can see or change another's data. If
+// it can't make a request work, send that route one in the set-up.
+test "each route keeps employers apart" {
+  set_time_limit(5m)
+  access_test.run(with_server, set_up_employer)
+}
