@@ -5,12 +5,14 @@ import error
 import json { Json }
 import keys
 import sql { Row }
+import time { Date }
 import server/auth
 import server/db { Tx }
 import server/http { MaybeStaff, SignedIn, Staff }
 import server/row_ids { Id }
 import server/tables
 import server/verbs
+import ./clock
 
 // ## Callers
 
@@ -120,4 +122,38 @@ pub fn own_workers(employer: AsEmployer) -> sql.Writable<Workers> {
 pub fn visible_workers(viewer: Viewer) -> sql.Rows<Workers> {
   if viewer.staff is some(manager) { return Workers.whole().for_staff(manager).read_only() }
   Workers.readable(viewer.caller.owner())
+}
+
+// ## Bookings
+// A booking is one night of one worker's schedule.
+
+pub type Bookings {}
+
+Bookings is tables.OfMember {
+  name = "booking"
+  member_column = "employer_id"
+}
+
+pub fn visible_bookings(viewer: Viewer) -> sql.Rows<Bookings> {
+  if viewer.staff is some(manager) { return Bookings.whole().for_staff(manager).read_only() }
+  Bookings.readable(viewer.caller.owner())
+}
+
+// Whoever has this is the only one changing bookings, across all copies of the server, until their
+// transaction ends.
+pub check Turn { pub tonight: Date }
+
+// Any number would do, as long as nothing else in the database locks it.
+const turn_lock = 0x63726577
+
+// Waits for the turn. Call it before reading anything that the change depends on.
+pub fn take_turn(edit tx: Tx) -> Turn {
+  tx.execute("select pg_advisory_xact_lock({turn_lock})")
+  Turn { tonight: clock.tonight(edit tx) }
+}
+
+// Every employer's, since one's change can free a room for another's worker. package.stet lets only
+// planner.stet call this.
+pub fn bookings_for_planner(_: Turn) -> sql.Writable<Bookings, sql.Everyone> {
+  Bookings.whole().shared()
 }

@@ -7,7 +7,10 @@ with Keys, keys.KeyChecks = scenes.server_keys()
 
 fn set_up_employer(name: Str) -> Customer {
   employer = new_employer(name)
-  for i in 1..=2 { _ = new_worker(employer, "{name}'s worker {i}") }
+  for i in 1..=2 {
+    worker = new_worker(employer, "{name}'s worker {i}")
+    _ = scenes.put_schedule(employer, worker, [scenes.stretch(1, 3)], [5])
+  }
 
   Customer {
     people: [employer],

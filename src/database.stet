@@ -39,5 +39,20 @@ pub Migrations is db.Schema {
           unique (employer_id, id))
         """,
     ),
+    db.step(
+      "create_booking",
+      """
+        alter table worker
+          add schedule jsonb not null default '\{"rotations": [], "extra_nights": []}';
+        create table booking (
+          id bigserial primary key,
+          employer_id bigint not null,
+          worker_id bigint not null,
+          night date not null,
+          foreign key (employer_id, worker_id) references worker (employer_id, id),
+          constraint one_booking_a_night unique (employer_id, worker_id, night));
+        create index booking_by_night on booking (night, worker_id)
+        """,
+    ),
   ]
 }

@@ -13,11 +13,13 @@ import ./database
 import ./rooms
 import ./employers
 import ./workers
+import ./reports
 
 fn add_routes(edit router: http.Router<Text>) {
   rooms.add_routes(edit router)
   employers.add_routes(edit router)
   workers.add_routes(edit router)
+  reports.add_routes(edit router)
   router.health("/healthz", () => true)
 }
 

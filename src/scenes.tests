@@ -3,11 +3,13 @@
 import json
 import keys { FakeKeys }
 import sql
+import time { Date }
 import server/db { Schema }
-import server/scenarios { TestClient, as_user }
+import server/scenarios { Reply, TestClient, as_user }
 import server/test_db
 import ./database
 import ./main
+import ./schedule { NightsOff, NightsOn, Rotation, Schedule }
 
 const manager_token: Str = "the manager's token for tests"
 
@@ -41,4 +43,31 @@ pub fn run_sql(statement: Sql) {
   with db.Pool = db.new_pool(), db.Db = test_db.of_scene() {
     db.transaction(tx => tx.execute(db.unchecked(statement)))
   }
+}
+
+// A scene begins on 1 March 2027, at 02:00 at the camp. Days past 31 run on into the next months.
+pub fn march(day: Int) -> Date { Date.from_day_number(20_877 + day) }
+
+pub fn rotation(first: Int, last: Int, nights_on: NightsOn, nights_off: NightsOff) -> Rotation {
+  Rotation { first_night: march(first), last_night: march(last), nights_on, nights_off }
+}
+
+// One stretch, with no nights off.
+pub fn stretch(first: Int, last: Int) -> Rotation { rotation(first, last, 1, 0) }
+
+pub fn put_schedule(
+  employer: TestClient,
+  worker: Int,
+  rotations: [Rotation],
+  extra: [Int] = [],
+) -> Reply {
+  new = Schedule { rotations: copy rotations, extra_nights: extra.map(day => march(day)) }
+  employer.put("/workers/{worker}/schedule", json.encode(new))
+}
+
+// Time passes quickest while the server is off.
+pub fn let_pass(duration: Duration) {
+  scenarios.kill()
+  scenarios.wait(duration)
+  scenarios.start([])
 }

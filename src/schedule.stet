@@ -57,6 +57,7 @@ pub fn Schedule.upcoming_nights(self, tonight: Night) -> List<Night> {
   var nights = List<Night>()
   for night in tonight..tonight + max_nights_ahead + 1 {
     invariant every done: Night { nights.has(done) == (tonight <= done < night and @has(done)) }
+
     if @has(night) { nights.push(night) }
   }
 

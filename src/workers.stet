@@ -1,4 +1,4 @@
-// Employers add their workers.
+// Employers add their workers, and enter their schedules.
 import error
 import json { Json }
 import sql { Row }
@@ -9,10 +9,14 @@ import server/row
 import server/row_ids { Id }
 import server/verbs { Verbs }
 import ./access { AsEmployer, Viewer, Workers }
+import ./planner { Subject }
+import ./schedule { Refusal, Schedule }
 
 pub fn add_routes(edit router: http.Router<Text>) {
   router.change("POST /workers", add_worker)
   router.read("GET /workers", list_workers)
+  router.read("GET /workers/:id/schedule", show_schedule)
+  router.change("PUT /workers/:id/schedule", replace_schedule, key: :ignored)
 }
 
 const max_workers_per_employer = 20_000
@@ -38,4 +42,35 @@ fn add_worker(employer: AsEmployer, edit tx: Tx, new: NewWorker) -> Created<Work
 
 fn list_workers(viewer: Viewer, paging: owned.Wanted<1000>) -> Page<Worker> {
   db.page<Worker>(access.visible_workers(viewer), "id", paging.page())
+}
+
+data ScheduledWorker is Row { worker: Subject, schedule: json.AsText<Schedule> }
+
+fn show_schedule(viewer: Viewer, id: Int) -> Schedule {
+  found = db.one<ScheduledWorker>("select * from {access.visible_workers(viewer)} where id = {id}")
+  error.found(found).schedule.value
+}
+
+// The schedule is replaced whole, so that a worker who moves from one rotation to another never
+// gives up the nights that the two have in common.
+fn replace_schedule(employer: AsEmployer, edit tx: Tx, id: Int, new: Schedule) {
+  turn = access.take_turn(edit tx)
+  tonight = turn.tonight.day_number()
+  workers = access.own_workers(employer)
+  saved = error.found(tx.find<ScheduledWorker>(workers, id))
+  if new.refusal(saved.schedule.value, tonight) is some(refusal) { fail explain(refusal) }
+
+  tx.must_change("update {workers} set schedule = {json.AsText(new)} where id = {id}")
+  planner.reschedule(edit tx, turn, saved.worker, new.upcoming_nights(tonight))
+}
+
+fn explain(refusal: Refusal) -> error.Error {
+  reason: error.Sentence = match refusal {
+    :ends_before_start => "A rotation's last night is before its first."
+    :rotations_overlap => "Two rotations overlap. End one before the next begins."
+    :too_far_ahead => "A schedule may reach {schedule.max_nights_ahead} nights past tonight."
+    :extra_night_is_past => "An extra night can't be added once it has passed."
+  }
+
+  error.bad_request(reason, code: "{refusal}")
 }

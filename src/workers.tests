@@ -1,7 +1,9 @@
 import keys
 import tasks
 import server/scenarios
-import ./scenes { manager, new_employer, new_worker, with_server }
+import ./scenes {
+  let_pass, manager, new_employer, new_worker, put_schedule, rotation, stretch, with_server,
+}
 
 with scenarios
 with Keys, keys.KeyChecks = scenes.server_keys()
@@ -34,5 +36,57 @@ test "two requests at once can't pass an employer's quota" {
     )
     statuses = tasks.map_index(2, _ => acme.post("/workers", `{"name":"Ann"}`).status())
     expect statuses.sorted() == [201, 409]
+  })
+}
+
+// ## Schedules
+
+fn booked_days() -> List<Int> {
+  listed = manager().get("/nights?from=2027-01-01")
+  List.filled_by(
+    listed.int_at("items.size"),
+    i => listed.text_at("items.{i}.night")[8..].to_int() else panic("that's a date"),
+  )
+}
+
+test "a schedule books its nights, reads back, and is replaced whole" {
+  with_server(() => {
+    acme = new_employer("Acme")
+    ann = new_worker(acme, "Ann")
+    expect put_schedule(acme, ann, [rotation(2, 9, 2, 3)], [5]).status() == 204
+    expect booked_days() == [2, 3, 5, 7, 8]
+    expect acme.get("/workers/{ann}/schedule").text_at("extra_nights.0") == "2027-03-05"
+    expect acme.get("/nights?from=2027-03-03&through=2027-03-07").int_at("items.size") == 3
+
+    _ = put_schedule(acme, ann, [stretch(3, 4)])
+    expect booked_days() == [3, 4]
+  })
+}
+
+test "a schedule that's refused changes nothing" {
+  with_server(() => {
+    (acme, bolt) = (new_employer("Acme"), new_employer("Bolt"))
+    ann = new_worker(acme, "Ann")
+    _ = put_schedule(acme, ann, [stretch(1, 2)])
+    expect put_schedule(acme, ann, [stretch(3, 5), stretch(5, 6)]).contains("rotations_overlap")
+    expect put_schedule(acme, ann, [], [0]).status() == 400
+    expect acme.put("/workers/{ann}/schedule", "\{}").status() == 400
+    expect put_schedule(bolt, ann, []).status() == 404
+    expect put_schedule(manager(), ann, []).status() == 403
+    expect booked_days() == [1, 2]
+  })
+}
+
+test "a night can be changed until midnight at the camp, and never after" {
+  with_server(() => {
+    acme = new_employer("Acme")
+    ann = new_worker(acme, "Ann")
+    let_pass(21h + 55m)
+    _ = put_schedule(acme, ann, [stretch(-5, 3)])
+    expect booked_days() == [1, 2, 3]
+
+    let_pass(10m)
+    _ = put_schedule(acme, ann, [])
+    expect booked_days() == [1]
   })
 }

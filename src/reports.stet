@@ -1,0 +1,35 @@
+// Who is in camp on each night. An employer sees only its own workers.
+import json { Json }
+import sql { Row }
+import time { Date }
+import server/db { Page, Tx }
+import server/http
+import server/owned
+import server/verbs { Verbs }
+import ./access { Viewer }
+import ./clock
+
+pub fn add_routes(edit router: http.Router<Text>) { router.query("GET /nights", list_nights) }
+
+data NightFilter is http.Query { from: Date?, through: Date?, worker_id: Int? }
+
+data WorkerNight is Row { night: Date, worker_id: Int, worker: Text }
+WorkerNight is Json { writes_null = true }
+
+fn list_nights(
+  viewer: Viewer,
+  edit tx: Tx,
+  filter: NightFilter,
+  paging: owned.Wanted<1000>,
+) -> Page<WorkerNight> {
+  from = filter.from else clock.tonight(edit tx)
+  var bookings = access.visible_bookings(viewer).where("night >= {from}")
+  if filter.through is some(through) { bookings = bookings.where("night <= {through}") }
+  if filter.worker_id is some(id) { bookings = bookings.where("worker_id = {id}") }
+
+  nights: sql.Rows<WorkerNight> = """
+    select booking.night, booking.worker_id, worker.name as worker
+    from {bookings} join {access.visible_workers(viewer)} on worker.id = booking.worker_id
+    """
+  tx.page<WorkerNight>(nights, "night, worker_id", paging.page())
+}
