@@ -12,6 +12,7 @@ import server/http { MaybeStaff, SignedIn, Staff }
 import server/row_ids { Id }
 import server/tables
 import server/verbs
+import ./calendar { CleaningNights }
 import ./clock
 
 // ## Callers
@@ -82,7 +83,7 @@ pub fn visible_employers(viewer: Viewer) -> sql.Rows<Employers> {
 // ## Rooms
 
 pub type Rooms {}
-pub data Room is Json, Row { id: Id<Rooms>, name: Text, cleaning_nights: Int }
+pub data Room is Json, Row { id: Id<Rooms>, name: Text, cleaning_nights: CleaningNights }
 
 Rooms is tables.Unowned {
   name = "room"
@@ -93,6 +94,8 @@ pub Rooms is row_ids.Table {
   Key = Int
   fn column() -> row_ids.Column { Rooms.whole().ids_in("id") }
 }
+
+pub fn rooms() -> sql.Rows<Room> { Rooms.readable() }
 
 pub fn rooms_for_manager(manager: Manager) -> sql.Writable<Rooms, sql.Everyone> {
   Rooms.whole().for_staff(manager)
@@ -117,6 +120,10 @@ pub fn lock_employer(edit tx: Tx, employer: AsEmployer) { tx.lock(employer.calle
 
 pub fn own_workers(employer: AsEmployer) -> sql.Writable<Workers> {
   Workers.writable(employer.caller.owner())
+}
+
+pub fn workers_for_manager(manager: Manager) -> sql.Writable<Workers, sql.Everyone> {
+  Workers.whole().for_staff(manager)
 }
 
 pub fn visible_workers(viewer: Viewer) -> sql.Rows<Workers> {

@@ -10,12 +10,13 @@ fn set_up_employer(name: Str) -> Customer {
   for i in 1..=2 {
     worker = new_worker(employer, "{name}'s worker {i}")
     _ = scenes.put_schedule(employer, worker, [scenes.stretch(1, 3)], [5])
+    _ = scenes.assign(worker, scenes.new_room("Room {worker}"))
   }
 
   Customer {
     people: [employer],
     staff: [manager()],
-    staff_only: ["POST /employers", "POST /employers/:id/token", "/rooms/*"],
+    staff_only: ["POST /employers", "POST /employers/:id/token", "/rooms/*", "/workers/:id/room"],
   }
 }
 

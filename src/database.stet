@@ -1,6 +1,15 @@
 // The tables, and the rules that the database keeps for every route.
 import server/db
+import server/db_rules
 import server/idempotency_sql
+
+// This is part of two steps below, so it can't be edited either.
+const leaves_cleaning_gap: Literal = """
+  not exists (
+    select 1 from room join booking other on other.room_id = room.id
+    where room.id = new.room_id and other.worker_id <> new.worker_id
+      and other.night between new.night - room.cleaning_nights and new.night + room.cleaning_nights)
+  """
 
 pub type Migrations {}
 
@@ -54,5 +63,20 @@ pub Migrations is db.Schema {
         create index booking_by_night on booking (night, worker_id)
         """,
     ),
+    // regular_room_id is the worker's regular room as of that night, and room_id is where they
+    // sleep.
+    db.step(
+      "give_bookings_rooms",
+      """
+        alter table worker add regular_room_id bigint references room;
+        create index worker_by_room on worker (regular_room_id);
+        alter table booking
+          add regular_room_id bigint references room,
+          add room_id bigint references room,
+          add constraint one_worker_a_night unique (room_id, night)
+        """,
+    ),
+    db_rules.on_insert("new_booking_leaves_cleaning_gap", "booking", leaves_cleaning_gap),
+    db_rules.on_update("moved_booking_leaves_cleaning_gap", "booking", leaves_cleaning_gap),
   ]
 }

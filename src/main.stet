@@ -14,12 +14,14 @@ import ./rooms
 import ./employers
 import ./workers
 import ./reports
+import ./pairing
 
 fn add_routes(edit router: http.Router<Text>) {
   rooms.add_routes(edit router)
   employers.add_routes(edit router)
   workers.add_routes(edit router)
   reports.add_routes(edit router)
+  pairing.add_routes(edit router)
   router.health("/healthz", () => true)
 }
 

@@ -1,4 +1,4 @@
-// Who is in camp on each night. An employer sees only its own workers.
+// Who sleeps where on each night. An employer sees only its own workers.
 import json { Json }
 import sql { Row }
 import time { Date }
@@ -11,9 +11,17 @@ import ./clock
 
 pub fn add_routes(edit router: http.Router<Text>) { router.query("GET /nights", list_nights) }
 
-data NightFilter is http.Query { from: Date?, through: Date?, worker_id: Int? }
+data NightFilter is http.Query { from: Date?, through: Date?, worker_id: Int?, room_id: Int? }
 
-data WorkerNight is Row { night: Date, worker_id: Int, worker: Text }
+data WorkerNight is Row {
+  night: Date,
+  worker_id: Int,
+  worker: Text,
+  regular_room_id: Int?,
+  room_id: Int?,
+  room: Text?,
+}
+
 WorkerNight is Json { writes_null = true }
 
 fn list_nights(
@@ -26,10 +34,13 @@ fn list_nights(
   var bookings = access.visible_bookings(viewer).where("night >= {from}")
   if filter.through is some(through) { bookings = bookings.where("night <= {through}") }
   if filter.worker_id is some(id) { bookings = bookings.where("worker_id = {id}") }
+  if filter.room_id is some(id) { bookings = bookings.where("room_id = {id}") }
 
   nights: sql.Rows<WorkerNight> = """
-    select booking.night, booking.worker_id, worker.name as worker
+    select booking.night, booking.worker_id, worker.name as worker,
+      booking.regular_room_id, booking.room_id, room.name as room
     from {bookings} join {access.visible_workers(viewer)} on worker.id = booking.worker_id
+      left join {access.rooms()} on room.id = booking.room_id
     """
   tx.page<WorkerNight>(nights, "night, worker_id", paging.page())
 }

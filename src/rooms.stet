@@ -5,11 +5,11 @@ import server/db { Tx }
 import server/http { Created }
 import server/verbs { Verbs }
 import ./access { Manager, Room }
+import ./calendar { CleaningNights }
 
 pub fn add_routes(edit router: http.Router<Text>) { router.change("POST /rooms", add_room) }
 
 type RoomName = Text where 1 <= it.char_count() <= 100
-type CleaningNights = Int where 1 <= it <= 7
 
 data NewRoom is Json { name: RoomName, cleaning_nights: CleaningNights = 1 }
 

@@ -1,6 +1,6 @@
 // Helpers for tests that run the real server beside an empty database, on a simulated network and
 // clock.
-import json
+import json { Json }
 import keys { FakeKeys }
 import sql
 import time { Date }
@@ -70,4 +70,37 @@ pub fn let_pass(duration: Duration) {
   scenarios.kill()
   scenarios.wait(duration)
   scenarios.start([])
+}
+
+pub fn new_room(name: Str, cleaning_nights: Int = 1) -> Int {
+  body = json.object().text("name", name).int("cleaning_nights", cleaning_nights).finish()
+  manager().post("/rooms", body).int_at("id")
+}
+
+pub fn assign(worker: Int, room: Int) -> Reply {
+  manager().put("/workers/{worker}/room", json.object().int("room_id", room).finish())
+}
+
+// Adds a worker who has this schedule and regular room.
+pub fn new_regular(employer: TestClient, name: Str, room: Int, rotations: [Rotation]) -> Int {
+  worker = new_worker(employer, name)
+  expect put_schedule(employer, worker, rotations).end is :status(204)
+  expect assign(worker, room).end is :status(204)
+  worker
+}
+
+data ListedNight is Json { night: Date, room: Text? }
+data ListedNights is Json { items: List<ListedNight> }
+
+// Draws a worker's nights, with a character for each from 1 March. That's the room's name, `?` for
+// a night with no room, or `.` if they're away.
+pub fn chart(worker: Int) -> Text {
+  listed =
+    json.decode<ListedNights>(manager().get("/nights?from=2027-03-01&worker_id={worker}").body)
+  var line = ""
+  for item in listed.items {
+    line = line.pad_end(time.days_between(march(1), item.night), '.') + (item.room else "?")
+  }
+
+  line
 }

@@ -12,7 +12,8 @@ test "an employer adds and sees its own workers, and the manager sees them all" 
   with_server(() => {
     (acme, bolt) = (new_employer("Acme"), new_employer("Bolt"))
     _ = (new_worker(acme, "Ann"), new_worker(bolt, "Bo"))
-    expect bolt.get("/workers").json_at("items") == `[{"id":2,"employer_id":2,"name":"Bo"}]`
+    expect bolt.get("/workers").json_at("items")
+      == `[{"id":2,"employer_id":2,"name":"Bo","regular_room_id":null}]`
     expect manager().get("/workers").int_at("items.size") == 2
     expect manager().post("/workers", `{"name":"Cy"}`).status() == 403
   })
