@@ -50,6 +50,13 @@ pub fn Calendar.is_free_for(self, worker: WorkerId, night: Night) -> Bool {
   true
 }
 
+// Whether the worker has the room the night before, and could have it on this one too.
+pub fn Calendar.can_stay_on(self, worker: WorkerId, night: Night) -> Bool {
+  Night.of(night - 1) is some(before)
+    and @sleepers.get(before) == some(worker)
+    and @is_free_for(worker, night)
+}
+
 // Returns false if the room isn't free.
 pub fn Calendar.book(edit self, worker: WorkerId, night: Night) -> Bool {
   claim result == not (old self).blocks(worker, night)
