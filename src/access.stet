@@ -141,8 +141,16 @@ Bookings is tables.OfMember {
   member_column = "employer_id"
 }
 
+pub fn own_bookings(employer: AsEmployer) -> sql.Rows<Bookings> {
+  Bookings.readable(employer.caller.owner())
+}
+
+pub fn bookings_for_manager(manager: Manager) -> sql.Rows<Bookings> {
+  Bookings.whole().for_staff(manager).read_only()
+}
+
 pub fn visible_bookings(viewer: Viewer) -> sql.Rows<Bookings> {
-  if viewer.staff is some(manager) { return Bookings.whole().for_staff(manager).read_only() }
+  if viewer.staff is some(manager) { return bookings_for_manager(manager) }
   Bookings.readable(viewer.caller.owner())
 }
 

@@ -78,5 +78,14 @@ pub Migrations is db.Schema {
     ),
     db_rules.on_insert("new_booking_leaves_cleaning_gap", "booking", leaves_cleaning_gap),
     db_rules.on_update("moved_booking_leaves_cleaning_gap", "booking", leaves_cleaning_gap),
+    db.step(
+      "index_collisions",
+      """
+        create index collision_by_room on booking (regular_room_id, night)
+          where room_id is distinct from regular_room_id;
+        create index collision_by_night on booking (night, worker_id)
+          where room_id is distinct from regular_room_id
+        """,
+    ),
   ]
 }

@@ -15,6 +15,7 @@ import ./employers
 import ./workers
 import ./reports
 import ./pairing
+import ./collisions
 
 fn add_routes(edit router: http.Router<Text>) {
   rooms.add_routes(edit router)
@@ -22,6 +23,7 @@ fn add_routes(edit router: http.Router<Text>) {
   workers.add_routes(edit router)
   reports.add_routes(edit router)
   pairing.add_routes(edit router)
+  collisions.add_routes(edit router)
   router.health("/healthz", () => true)
 }
 

@@ -6,6 +6,7 @@ import server/http
 import server/verbs { Verbs }
 import ./access { Manager, Room }
 import ./calendar { RoomId }
+import ./collisions { Outcome }
 import ./planner { Subject }
 
 pub fn add_routes(edit router: http.Router<Text>) {
@@ -15,7 +16,7 @@ pub fn add_routes(edit router: http.Router<Text>) {
 
 data Assignment is Json { room_id: RoomId }
 
-fn assign_room(manager: Manager, edit tx: Tx, id: Int, wanted: Assignment) {
+fn assign_room(manager: Manager, edit tx: Tx, id: Int, wanted: Assignment) -> Outcome {
   turn = access.take_turn(edit tx)
   worker = error.found(tx.find<Subject>(access.workers_for_manager(manager), id))
   if tx.find<Room>(access.rooms(), wanted.room_id) is none {
@@ -23,9 +24,12 @@ fn assign_room(manager: Manager, edit tx: Tx, id: Int, wanted: Assignment) {
   }
 
   // Booking the same room again would put the worker behind everyone who's waiting for it.
-  if worker.regular_room_id == wanted.room_id { return }
+  if worker.regular_room_id != wanted.room_id {
+    set_regular_room(manager, edit tx, turn, worker, wanted.room_id)
+  }
 
-  set_regular_room(manager, edit tx, turn, worker, wanted.room_id)
+  workers = access.workers_for_manager(manager).read_only()
+  collisions.outcome(edit tx, access.bookings_for_manager(manager), workers, id, turn.tonight)
 }
 
 fn unassign_room(manager: Manager, edit tx: Tx, id: Int) {

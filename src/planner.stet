@@ -5,43 +5,122 @@ import time { Date }
 import server/db { Tx }
 import ./access { Bookings, Room, Turn }
 import ./calendar { Calendar, RoomId, WorkerId }
+import ./lending
 import ./schedule { Night }
 
 // The worker whose bookings are being changed.
 pub data Subject is Row { id: WorkerId, employer_id: Int, regular_room_id: RoomId? }
 
-// Makes `wanted` the worker's nights from tonight on. Those that were already booked stay as they
-// are, and the new ones get whatever everyone else has left.
+// Makes `wanted` the worker's nights from tonight on. Those that were already booked aren't booked
+// again, so the worker keeps their rooms.
 pub fn reschedule(edit tx: Tx, turn: Turn, worker: Subject, wanted: [Night]) {
   upcoming = upcoming_bookings(turn, worker)
-  tx.execute("delete from {upcoming} where night <> all({dates(wanted)}::date[])")
-
-  kept = Set.of(tx.all<Night>("select {night_number} from {upcoming}"))
-  book_nights(edit tx, turn, worker, wanted.filter(night => not kept.has(night)))
+  booked = Set.of(tx.all<Night>("select {night_number} from {upcoming}"))
+  freed = release(edit tx, upcoming.where("night <> all({dates(wanted)}::date[])"))
+  settle(edit tx, turn, freed, worker, wanted.filter(night => not booked.has(night)))
 }
 
 // Books all of the worker's upcoming nights again, once their regular room has changed.
 pub fn rehouse(edit tx: Tx, turn: Turn, worker: Subject) {
   upcoming = upcoming_bookings(turn, worker)
   nights = tx.all<Night>("select {night_number} from {upcoming} order by night")
-  tx.execute("delete from {upcoming}")
-  book_nights(edit tx, turn, worker, nights)
+  freed = release(edit tx, upcoming)
+  settle(edit tx, turn, freed, worker, nights)
 }
 
-fn book_nights(edit tx: Tx, turn: Turn, worker: Subject, nights: [Night]) {
-  var unplaced = copy nights
+// Hands out the rooms in which nights were `freed`, and books the worker's new `nights`.
+//
+// The order decides who gets a room that two people want. A room's regulars come before guests, and
+// in each of those groups the worker whose schedule changed comes last.
+fn settle(edit tx: Tx, turn: Turn, freed: [RoomId], worker: Subject, nights: [Night]) {
+  vacated = bring_back_regulars(edit tx, turn, freed)
   if worker.regular_room_id is some(room_id) {
-    var calendar = load_calendar(edit tx, turn, room_id, nights)
-    var placed = List<Night>()
-    for night in nights {
-      if calendar.book(worker.id, night) { placed.push(night) }
-    }
+    collisions = book_regular_room(edit tx, turn, worker, room_id, nights)
+    offer_to_waiting(edit tx, turn, vacated)
+    book_temporary_rooms(edit tx, turn, worker, collisions)
+  } else {
+    offer_to_waiting(edit tx, turn, vacated)
 
-    insert_bookings(edit tx, turn, worker, placed, room_id)
-    unplaced.retain(night => not placed.has(night))
+    // A worker isn't housed until the manager has given them a room.
+    insert_bookings(edit tx, turn, worker, nights, _ => none)
+  }
+}
+
+// ## The worker's new nights
+
+// Returns the nights that it couldn't book.
+fn book_regular_room(
+  edit tx: Tx,
+  turn: Turn,
+  worker: Subject,
+  room_id: RoomId,
+  nights: [Night],
+) -> List<Night> {
+  var calendar = load_calendar(edit tx, turn, room_id, nights)
+  var booked = List<Night>(), collisions = List<Night>()
+  for night in nights {
+    if calendar.book(worker.id, night) { booked.push(night) } else { collisions.push(night) }
   }
 
-  insert_bookings(edit tx, turn, worker, unplaced, none)
+  insert_bookings(edit tx, turn, worker, booked, _ => room_id)
+  collisions
+}
+
+fn book_temporary_rooms(edit tx: Tx, turn: Turn, worker: Subject, nights: [Night]) {
+  if nights.is_empty() { return }
+
+  rooms = tx.all<Room>("select * from {access.rooms()} order by id")
+  var calendars = load_calendars(edit tx, turn, rooms, nights)
+  lent = lending.lend(edit calendars, worker.id, nights)
+  insert_bookings(edit tx, turn, worker, nights, at => lent[at])
+}
+
+// ## Earlier collisions
+// These are taken in the order that they were booked. Each change leaves none that could be mended,
+// so only a room that has just been freed can help.
+
+// Moves workers back to their regular rooms, wherever those are now free. That can free a temporary
+// room for its own regulars in turn. Returns every room in which a night was freed.
+fn bring_back_regulars(edit tx: Tx, turn: Turn, freed: [RoomId]) -> List<RoomId> {
+  var vacated = copy freed, pending = copy freed
+  while pending.pop() is some(room_id) {
+    displaced = load_collisions(edit tx, turn, "regular_room_id = {room_id}")
+    if displaced.is_empty() { continue }
+
+    var calendar = load_calendar(edit tx, turn, room_id, displaced.map(booking => booking.night))
+    var returning = List<Int>()
+    for booking in displaced {
+      if not calendar.book(booking.worker_id, booking.night) { continue }
+      returning.push(booking.id)
+      if booking.room_id is some(temporary) {
+        pending.push_unique(temporary)
+        vacated.push_unique(temporary)
+      }
+    }
+
+    move_bookings(edit tx, turn, returning, room_id)
+  }
+
+  vacated
+}
+
+// Lends these rooms for any collisions that have no room yet.
+pub fn offer_to_waiting(edit tx: Tx, turn: Turn, room_ids: [RoomId]) {
+  if room_ids.is_empty() { return }
+  waiting = load_collisions(edit tx, turn, "room_id is null")
+  if waiting.is_empty() { return }
+
+  rooms = tx.all<Room>("select * from {access.rooms()} where id = any({room_ids}) order by id")
+  var calendars = load_calendars(edit tx, turn, rooms, waiting.map(booking => booking.night))
+  var moves = Map<RoomId, List<Int>>()
+  for bookings in waiting.chunks_by(booking => booking.worker_id) {
+    nights = bookings.map(booking => booking.night)
+    for at, lent in lending.lend(edit calendars, bookings[0].worker_id, nights) {
+      if lent is some(room_id) { moves.get_or_insert(room_id, []).push(bookings[at].id) }
+    }
+  }
+
+  for room_id, ids in moves { move_bookings(edit tx, turn, ids, room_id) }
 }
 
 // ## Loading and saving
@@ -57,6 +136,27 @@ fn upcoming_bookings(turn: Turn, worker: Subject) -> sql.Writable<Bookings, sql.
   )
 }
 
+// Deletes the bookings, and returns the rooms that they had.
+fn release(edit tx: Tx, bookings: sql.Writable<Bookings, sql.Everyone>) -> List<RoomId> {
+  rooms = tx.execute_all<RoomId?>("delete from {bookings} returning room_id")
+  Set.of(rooms.filter_map(room => room)).keys().sorted()
+}
+
+data Displaced is Row { id: Int, worker_id: WorkerId, night: Night, room_id: RoomId? }
+
+fn load_collisions(edit tx: Tx, turn: Turn, which: sql.Fragment<Displaced>) -> List<Displaced> {
+  tx.all<Displaced>("""
+    select id, worker_id, {night_number} as night, room_id from {access.bookings_for_planner(turn)}
+    where room_id is distinct from regular_room_id and night >= {turn.tonight} and {which}
+    order by id
+    """)
+}
+
+fn move_bookings(edit tx: Tx, turn: Turn, ids: [Int], room_id: RoomId) {
+  bookings = access.bookings_for_planner(turn)
+  tx.execute("update {bookings} set room_id = {room_id} where id = any({ids})")
+}
+
 data NewBooking is Row {
   employer_id: Int,
   worker_id: WorkerId,
@@ -65,17 +165,23 @@ data NewBooking is Row {
   room_id: RoomId?,
 }
 
-fn insert_bookings(edit tx: Tx, turn: Turn, worker: Subject, nights: [Night], room_id: RoomId?) {
-  _ = tx.insert_all(
-    access.bookings_for_planner(turn),
-    dates(nights).map(night => NewBooking {
-      employer_id: worker.employer_id,
-      worker_id: worker.id,
-      night,
-      regular_room_id: worker.regular_room_id,
-      room_id,
-    }),
-  )
+// `room_at` gives the room for each position in `nights`.
+fn insert_bookings(
+  edit tx: Tx,
+  turn: Turn,
+  worker: Subject,
+  nights: [Night],
+  room_at: fn(Size) -> RoomId?,
+) {
+  bookings = List.filled_by(nights.size, at => NewBooking {
+    employer_id: worker.employer_id,
+    worker_id: worker.id,
+    night: Date.from_day_number(nights[at]),
+    regular_room_id: worker.regular_room_id,
+    room_id: room_at(at),
+  })
+
+  _ = tx.insert_all(access.bookings_for_planner(turn), bookings)
 }
 
 // The two lists are in the same order.

@@ -1,4 +1,5 @@
 import keys
+import tasks
 import server/scenarios
 import ./scenes {
   assign, chart, let_pass, manager, new_employer, new_regular, new_room, put_schedule, rotation,
@@ -38,12 +39,74 @@ test "a new regular room applies from tonight" {
   with_server(() => {
     ann = new_regular(new_employer("Acme"), "Ann", new_room("A"), [stretch(1, 5)])
     let_pass(48h)
-    expect assign(ann, new_room("B")).status() == 204
+    expect assign(ann, new_room("B")).status() == 200
     expect assign(ann, 99).status() == 400
     expect chart(ann) == "AABBB"
 
     let_pass(24h)
     expect manager().delete("/workers/{ann}/room").status() == 204
     expect chart(ann) == "AAB??"
+  })
+}
+
+test "the worker whose schedule changed gets a temporary room, which they then keep" {
+  with_server(() => {
+    (acme, a, b) = (new_employer("Acme"), new_room("A"), new_room("B"))
+    _ = new_regular(acme, "Ann", a, [stretch(5, 7)])
+    (bo, cy) = (new_regular(acme, "Bo", a, [stretch(1, 3)]), new_regular(acme, "Cy", b, []))
+    _ = put_schedule(acme, bo, [stretch(1, 3)], extra: [4, 5])
+    expect chart(bo) == "AAABB"
+
+    // B is Cy's regular room, but now it's Cy's schedule that has changed.
+    _ = put_schedule(acme, cy, [stretch(5, 8)])
+    expect chart(bo) == "AAABB"
+    expect chart(cy) == "....??BB"
+  })
+}
+
+test "workers go back to their regular rooms as those come free, one after another" {
+  with_server(() => {
+    (acme, a, b, _) = (new_employer("Acme"), new_room("A"), new_room("B"), new_room("C"))
+    ann = new_regular(acme, "Ann", a, [stretch(1, 4)])
+    (bo, cy) = (new_regular(acme, "Bo", a, []), new_regular(acme, "Cy", b, []))
+    for worker in [bo, cy] { _ = put_schedule(acme, worker, [stretch(1, 4)]) }
+    expect (chart(bo), chart(cy)) == ("BBBB", "CCCC")
+
+    _ = put_schedule(acme, ann, [])
+    expect (chart(bo), chart(cy)) == ("AAAA", "BBBB")
+  })
+}
+
+test "a displaced worker gets the room back before the changed worker's new nights are booked" {
+  with_server(() => {
+    (acme, room) = (new_employer("Acme"), new_room("A"))
+    (ann, bo) = (new_regular(acme, "Ann", room, [stretch(1, 1)]), new_regular(acme, "Bo", room, []))
+    _ = put_schedule(acme, bo, [stretch(2, 2)])
+    _ = put_schedule(acme, ann, [stretch(3, 3)])
+    expect (chart(ann), chart(bo)) == ("..?", ".A")
+  })
+}
+
+test "in a full camp, a new or a freed room goes to whoever has waited longest" {
+  with_server(() => {
+    (acme, room) = (new_employer("Acme"), new_room("A"))
+    _ = new_regular(acme, "Ann", room, [stretch(1, 2)])
+    (bo, cy) = (new_regular(acme, "Bo", room, []), new_regular(acme, "Cy", room, []))
+    for worker in [cy, bo] { _ = put_schedule(acme, worker, [stretch(1, 2)]) }
+
+    _ = new_room("B")
+    expect (chart(bo), chart(cy)) == ("??", "BB")
+    _ = put_schedule(acme, cy, [])
+    expect chart(bo) == "BB"
+  })
+}
+
+test "when several schedules change at once, each room goes to one worker" {
+  with_server(() => {
+    (acme, room, _) = (new_employer("Acme"), new_room("A"), new_room("B"))
+    workers = ["Ann", "Bo", "Cy"].map(name => new_regular(acme, name, room, []))
+    statuses = tasks.map_index(3, i => put_schedule(acme, workers[i], [stretch(1, 3)]).status())
+    expect statuses == [200, 200, 200]
+    expect workers.map(worker => chart(worker)).sorted() == ["???", "AAA", "BBB"]
   })
 }

@@ -84,8 +84,8 @@ pub fn assign(worker: Int, room: Int) -> Reply {
 // Adds a worker who has this schedule and regular room.
 pub fn new_regular(employer: TestClient, name: Str, room: Int, rotations: [Rotation]) -> Int {
   worker = new_worker(employer, name)
-  expect put_schedule(employer, worker, rotations).end is :status(204)
-  expect assign(worker, room).end is :status(204)
+  expect put_schedule(employer, worker, rotations).end is :status(200)
+  expect assign(worker, room).end is :status(200)
   worker
 }
 

@@ -9,6 +9,7 @@ import server/row
 import server/row_ids { Id }
 import server/verbs { Verbs }
 import ./access { AsEmployer, Viewer, Workers }
+import ./collisions { Outcome }
 import ./planner { Subject }
 import ./schedule { Refusal, Schedule }
 
@@ -54,7 +55,7 @@ fn show_schedule(viewer: Viewer, id: Int) -> Schedule {
 
 // The schedule is replaced whole, so that a worker who moves from one rotation to another never
 // gives up the nights that the two have in common.
-fn replace_schedule(employer: AsEmployer, edit tx: Tx, id: Int, new: Schedule) {
+fn replace_schedule(employer: AsEmployer, edit tx: Tx, id: Int, new: Schedule) -> Outcome {
   turn = access.take_turn(edit tx)
   tonight = turn.tonight.day_number()
   workers = access.own_workers(employer)
@@ -63,6 +64,7 @@ fn replace_schedule(employer: AsEmployer, edit tx: Tx, id: Int, new: Schedule) {
 
   tx.must_change("update {workers} set schedule = {json.AsText(new)} where id = {id}")
   planner.reschedule(edit tx, turn, saved.worker, new.upcoming_nights(tonight))
+  collisions.outcome(edit tx, access.own_bookings(employer), workers.read_only(), id, turn.tonight)
 }
 
 fn explain(refusal: Refusal) -> error.Error {

@@ -54,7 +54,7 @@ test "a schedule books its nights, reads back, and is replaced whole" {
   with_server(() => {
     acme = new_employer("Acme")
     ann = new_worker(acme, "Ann")
-    expect put_schedule(acme, ann, [rotation(2, 9, 2, 3)], [5]).status() == 204
+    expect put_schedule(acme, ann, [rotation(2, 9, 2, 3)], [5]).status() == 200
     expect booked_days() == [2, 3, 5, 7, 8]
     expect acme.get("/workers/{ann}/schedule").text_at("extra_nights.0") == "2027-03-05"
     expect acme.get("/nights?from=2027-03-03&through=2027-03-07").int_at("items.size") == 3
