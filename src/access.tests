@@ -18,7 +18,13 @@ fn set_up_employer(name: Str) -> Customer {
   Customer {
     people: [employer],
     staff: [manager()],
-    staff_only: ["POST /employers", "POST /employers/:id/token", "/rooms/*", "/workers/:id/room"],
+    staff_only: [
+      "POST /employers",
+      "POST /employers/:id/token",
+      "/rooms/*",
+      "/workers/:id/room",
+      "/workers/:id/compatible-rooms",
+    ],
   }
 }
 

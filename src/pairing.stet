@@ -1,20 +1,100 @@
-// The manager gives each worker a regular room.
+// The manager finds workers who can share, and gives each a regular room.
 import error
 import json { Json }
-import server/db { Tx }
+import sql
+import time { Date }
+import server/db { Page, Tx }
 import server/http
+import server/owned
 import server/verbs { Verbs }
 import ./access { Manager, Room }
-import ./calendar { RoomId }
+import ./calendar { RoomId, WorkerId }
+import ./clock
 import ./collisions { Outcome }
 import ./planner { Subject }
+import ./rooms { ListedRoom }
+import ./workers { Worker }
 
 pub fn add_routes(edit router: http.Router<Text>) {
+  router.query("GET /workers/:id/compatible-rooms", list_compatible_rooms)
+  router.query("GET /rooms/:id/compatible-workers", list_compatible_workers)
   router.change("PUT /workers/:id/room", assign_room, key: :ignored)
   router.change("DELETE /workers/:id/room", unassign_room, key: :ignored)
 }
 
-data Assignment is Json { room_id: RoomId }
+// ## Finding pairs
+
+data Fit is sql.Row { worker_id: WorkerId, room_id: RoomId }
+
+// Each worker, with each room that they fit. They fit if all of their upcoming nights are a
+// cleaning away from everyone who has the room, and from the nights that its regulars are waiting
+// to get back. That's a lot of pairs, so always ask about one worker or one room.
+fn fits(manager: Manager, tonight: Date) -> sql.Rows<Fit> {
+  bookings = access.bookings_for_manager(manager)
+  """
+    select worker.id as worker_id, room.id as room_id
+    from {access.workers_for_manager(manager)}, {access.rooms()}
+    where not exists (
+      select 1 from (
+        select held.worker_id, held.night from {bookings} held
+        where held.room_id = room.id and held.night >= {tonight}::date - room.cleaning_nights
+        union all
+        select owed.worker_id, owed.night from {bookings} owed
+        where owed.regular_room_id = room.id and owed.night >= {tonight}
+          and owed.room_id is distinct from owed.regular_room_id) other
+      where other.worker_id <> worker.id and exists (
+        select 1 from {bookings} own
+        where own.employer_id = worker.employer_id and own.worker_id = worker.id
+          and own.night between greatest(other.night - room.cleaning_nights, {tonight})
+            and other.night + room.cleaning_nights))
+    """
+}
+
+// Rooms that already have a regular come first, since sharing one saves a room.
+fn list_compatible_rooms(
+  manager: Manager,
+  edit tx: Tx,
+  id: Int,
+  paging: owned.Wanted<1000>,
+) -> Page<ListedRoom> {
+  _ = error.found(tx.find<Subject>(access.workers_for_manager(manager), id))
+  compatible: sql.Rows<ListedRoom> = """
+    select room.* from {rooms.with_regulars(manager)} room
+      join {fits(manager, clock.tonight(edit tx))} fit on fit.room_id = room.id
+    where fit.worker_id = {id}
+    """
+  tx.page<ListedRoom>(compatible, "is_empty, id", paging.page())
+}
+
+data WorkerFilter is http.Query { without_room: Bool = false }
+
+// This leaves out the room's own regulars, and workers with no upcoming nights, who fit anywhere.
+fn list_compatible_workers(
+  manager: Manager,
+  edit tx: Tx,
+  id: Int,
+  filter: WorkerFilter,
+  paging: owned.Wanted<1000>,
+) -> Page<Worker> {
+  _ = error.found(tx.find<Room>(access.rooms(), id))
+  tonight = clock.tonight(edit tx)
+  var compatible: sql.Rows<Worker> = """
+    select worker.* from {access.workers_for_manager(manager)}
+      join {fits(manager, tonight)} fit on fit.worker_id = worker.id
+    where fit.room_id = {id} and worker.regular_room_id is distinct from fit.room_id
+      and exists (
+        select 1 from {access.bookings_for_manager(manager)}
+        where booking.employer_id = worker.employer_id and booking.worker_id = worker.id
+          and booking.night >= {tonight})
+    """
+  if filter.without_room { compatible = compatible.where("regular_room_id is null") }
+  tx.page<Worker>(compatible, "id", paging.page())
+}
+
+// ## Assigning rooms
+
+// With `allow_collisions`, the worker takes temporary rooms for the nights that don't fit.
+data Assignment is Json { room_id: RoomId, allow_collisions: Bool = false }
 
 fn assign_room(manager: Manager, edit tx: Tx, id: Int, wanted: Assignment) -> Outcome {
   turn = access.take_turn(edit tx)
@@ -25,11 +105,30 @@ fn assign_room(manager: Manager, edit tx: Tx, id: Int, wanted: Assignment) -> Ou
 
   // Booking the same room again would put the worker behind everyone who's waiting for it.
   if worker.regular_room_id != wanted.room_id {
+    if not wanted.allow_collisions
+        and not is_compatible(manager, edit tx, turn.tonight, id, wanted.room_id) {
+      fail error.conflict(
+        "The worker's nights collide with others in that room.",
+        code: "incompatible",
+      )
+    }
+
     set_regular_room(manager, edit tx, turn, worker, wanted.room_id)
   }
 
-  workers = access.workers_for_manager(manager).read_only()
-  collisions.outcome(edit tx, access.bookings_for_manager(manager), workers, id, turn.tonight)
+  everyone = access.workers_for_manager(manager).read_only()
+  collisions.outcome(edit tx, access.bookings_for_manager(manager), everyone, id, turn.tonight)
+}
+
+fn is_compatible(
+  manager: Manager,
+  edit tx: Tx,
+  tonight: Date,
+  worker_id: Int,
+  room_id: RoomId,
+) -> Bool {
+  pair = fits(manager, tonight).where("worker_id = {worker_id} and room_id = {room_id}")
+  tx.one<Fit>("select * from {pair} fit") is not none
 }
 
 fn unassign_room(manager: Manager, edit tx: Tx, id: Int) {

@@ -1,14 +1,19 @@
 // The manager adds the camp's rooms.
 import error
 import json { Json }
-import server/db { Tx }
+import sql { Row }
+import server/db { Page, Tx }
 import server/http { Created }
+import server/owned
 import server/verbs { Verbs }
 import ./access { Manager, Room }
-import ./calendar { CleaningNights }
+import ./calendar { CleaningNights, RoomId, WorkerId }
 import ./planner
 
-pub fn add_routes(edit router: http.Router<Text>) { router.change("POST /rooms", add_room) }
+pub fn add_routes(edit router: http.Router<Text>) {
+  router.change("POST /rooms", add_room)
+  router.read("GET /rooms", list_rooms)
+}
 
 type RoomName = Text where 1 <= it.char_count() <= 100
 
@@ -25,4 +30,26 @@ fn add_room(manager: Manager, edit tx: Tx, new: NewRoom) -> Created<Room> {
 
   planner.offer_to_waiting(edit tx, turn, [room.id.value])
   Created(room)
+}
+
+pub data ListedRoom is Json, Row {
+  id: RoomId,
+  name: Text,
+  cleaning_nights: CleaningNights,
+  regulars: List<WorkerId>,
+  is_empty: Bool,  // It's nobody's regular room, though it may have guests.
+}
+
+pub fn with_regulars(manager: Manager) -> sql.Rows<ListedRoom> {
+  workers = access.workers_for_manager(manager)
+  """
+    select room.id, room.name, room.cleaning_nights,
+      array(select worker.id from {workers} where worker.regular_room_id = room.id order by 1) as regulars,
+      not exists (select 1 from {workers} where worker.regular_room_id = room.id) as is_empty
+    from {access.rooms()}
+    """
+}
+
+fn list_rooms(manager: Manager, paging: owned.Wanted<1000>) -> Page<ListedRoom> {
+  db.page<ListedRoom>(with_regulars(manager), "id", paging.page())
 }

@@ -77,8 +77,9 @@ pub fn new_room(name: Str, cleaning_nights: Int = 1) -> Int {
   manager().post("/rooms", body).int_at("id")
 }
 
-pub fn assign(worker: Int, room: Int) -> Reply {
-  manager().put("/workers/{worker}/room", json.object().int("room_id", room).finish())
+pub fn assign(worker: Int, room: Int, allow_collisions: Bool = false) -> Reply {
+  body = json.object().int("room_id", room).put("allow_collisions", allow_collisions).finish()
+  manager().put("/workers/{worker}/room", body)
 }
 
 // Adds a worker who has this schedule and regular room.
@@ -103,4 +104,10 @@ pub fn chart(worker: Int) -> Text {
   }
 
   line
+}
+
+// The ids on the first page of one of the manager's lists.
+pub fn listed_ids(path: Str) -> List<Int> {
+  listed = manager().get(path)
+  List.filled_by(listed.int_at("items.size"), i => listed.int_at("items.{i}.id"))
 }

@@ -25,8 +25,8 @@ const max_workers_per_employer = 20_000
 type WorkerName = Text where 1 <= it.char_count() <= 100
 
 data NewWorker is Json { name: WorkerName }
-data Worker is Row { id: Id<Workers>, employer_id: Int, name: Text, regular_room_id: Int? }
-Worker is Json { writes_null = true }
+pub data Worker is Row { id: Id<Workers>, employer_id: Int, name: Text, regular_room_id: Int? }
+pub Worker is Json { writes_null = true }
 
 fn add_worker(employer: AsEmployer, edit tx: Tx, new: NewWorker) -> Created<Worker> {
   access.lock_employer(edit tx, employer)

@@ -1,0 +1,79 @@
+import keys
+import tasks
+import server/scenarios { TestClient }
+import ./schedule { Rotation }
+import ./scenes {
+  assign, chart, listed_ids, manager, new_employer, new_regular, new_room, new_worker, put_schedule,
+  rotation, stretch, with_server,
+}
+
+with scenarios
+with Keys, keys.KeyChecks = scenes.server_keys()
+
+fn newcomer(employer: TestClient, nights: Rotation) -> Int {
+  worker = new_worker(employer, "Newcomer")
+  _ = put_schedule(employer, worker, [nights])
+  worker
+}
+
+test "opposite rotations are paired, if they leave time for cleaning" {
+  with_server(() => {
+    (acme, empty, shared) = (new_employer("Acme"), new_room("A"), new_room("B"))
+
+    // Fourteen days on and seven off is 13 nights in camp, and 8 away.
+    ann = new_regular(acme, "Ann", shared, [rotation(1, 365, 13, 8)])
+    opposite = newcomer(acme, rotation(15, 365, 6, 15))
+    back_to_back = newcomer(acme, rotation(14, 365, 7, 14))
+    _ = new_worker(acme, "Unscheduled")
+
+    expect listed_ids("/rooms/{shared}/compatible-workers") == [opposite]
+    expect listed_ids("/rooms/{empty}/compatible-workers") == [ann, opposite, back_to_back]
+    expect listed_ids("/rooms/{empty}/compatible-workers?without_room=true")
+      == [opposite, back_to_back]
+    expect listed_ids("/workers/{opposite}/compatible-rooms") == [shared, empty]
+    expect listed_ids("/workers/{back_to_back}/compatible-rooms") == [empty]
+    expect manager().get("/workers/99/compatible-rooms").status() == 404
+
+    expect assign(back_to_back, shared).status() == 409
+    expect assign(opposite, shared).int_at("collisions.size") == 0
+    expect manager().get("/rooms").json_at("items.1.regulars") == "[{ann},{opposite}]"
+  })
+}
+
+test "rotations of different lengths aren't paired if they drift into each other months later" {
+  with_server(() => {
+    (acme, room) = (new_employer("Acme"), new_room("A"))
+    _ = new_regular(acme, "Ann", room, [rotation(1, 365, 6, 22)])
+    expect assign(newcomer(acme, rotation(8, 365, 6, 24)), room).status() == 409
+    expect assign(newcomer(acme, rotation(8, 200, 6, 24)), room).status() == 200
+  })
+}
+
+test "a room isn't compatible near the nights that one of its regulars is waiting for" {
+  with_server(() => {
+    (acme, room) = (new_employer("Acme"), new_room("A"))
+    _ = new_regular(acme, "Ann", room, [stretch(1, 1)])
+    _ = put_schedule(acme, new_regular(acme, "Bo", room, []), [stretch(2, 2)])
+    expect assign(newcomer(acme, stretch(3, 3)), room).status() == 409
+  })
+}
+
+test "the manager may allow collisions, and so swap two workers' rooms" {
+  with_server(() => {
+    (acme, a, b) = (new_employer("Acme"), new_room("A"), new_room("B"))
+    ann = new_regular(acme, "Ann", a, [stretch(1, 3)])
+    bo = new_regular(acme, "Bo", b, [stretch(1, 3)])
+    expect assign(ann, b, allow_collisions: true).int_at("collisions.size") == 3
+    expect (chart(ann), chart(bo)) == ("AAA", "BBB")
+    expect assign(bo, a, allow_collisions: true).int_at("collisions.size") == 0
+    expect (chart(ann), chart(bo)) == ("BBB", "AAA")
+  })
+}
+
+test "when two workers with the same nights are given a room at once, only one gets it" {
+  with_server(() => {
+    (acme, room) = (new_employer("Acme"), new_room("A"))
+    rivals = [newcomer(acme, stretch(1, 3)), newcomer(acme, stretch(1, 3))]
+    expect tasks.map_index(2, i => assign(rivals[i], room).status()).sorted() == [200, 409]
+  })
+}
