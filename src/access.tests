@@ -15,6 +15,8 @@ fn set_up_employer(name: Str) -> Customer {
     _ = scenes.put_schedule(employer, worker, [scenes.stretch(1, 3)], [5])
   }
 
+  _ = employer.get("/employers/{employer.get("/employers").int_at("items.0.id")}/bills/2027-03")
+
   Customer {
     people: [employer],
     staff: [manager()],

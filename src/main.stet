@@ -16,6 +16,7 @@ import ./workers
 import ./reports
 import ./pairing
 import ./collisions
+import ./bills
 
 fn add_routes(edit router: http.Router<Text>) {
   rooms.add_routes(edit router)
@@ -24,6 +25,7 @@ fn add_routes(edit router: http.Router<Text>) {
   reports.add_routes(edit router)
   pairing.add_routes(edit router)
   collisions.add_routes(edit router)
+  bills.add_routes(edit router)
   router.health("/healthz", () => true)
 }
 
