@@ -87,5 +87,31 @@ pub Migrations is db.Schema {
           where room_id is distinct from regular_room_id
         """,
     ),
+    // A booking only ever moves into its first room or back to its regular one.
+    db_rules.on_update(
+      "nobody_is_put_out",
+      "booking",
+      """
+        (new.employer_id, new.worker_id, new.night) = (old.employer_id, old.worker_id, old.night)
+          and new.regular_room_id = old.regular_room_id and new.room_id is not null
+          and (old.room_id is null or new.room_id = old.regular_room_id)
+        """,
+    ),
+    // These three have the same time zone as clock.stet.
+    db_rules.on_insert(
+      "past_night_is_not_added",
+      "booking",
+      "new.night >= (now() at time zone 'America/Edmonton')::date",
+    ),
+    db_rules.on_update(
+      "past_night_is_not_changed",
+      "booking",
+      "old.night >= (now() at time zone 'America/Edmonton')::date",
+    ),
+    db_rules.on_delete(
+      "past_night_is_not_removed",
+      "booking",
+      "old.night >= (now() at time zone 'America/Edmonton')::date",
+    ),
   ]
 }
