@@ -1,0 +1,257 @@
+// Makes random changes to a small, crowded camp, and checks NOTES.md's rules after each one. The
+// checks are written from those rules, and use only what the server replies.
+import json { Json }
+import keys
+import random
+import tasks
+import time { Date }
+import server/scenarios { TestClient }
+import ./scenes {
+  let_pass, manager, march, new_employer, new_room, new_worker, put_schedule, with_server,
+}
+
+with scenarios
+with Keys, keys.KeyChecks = scenes.server_keys()
+
+// Days are counted from 1 March.
+const last_day = 18
+const worker_count = 6
+
+data Slept { worker: Int, day: Int, room: Int? }
+data ModelWorker { days: Set<Int> = Set(), regular: Int? = none }
+
+data Camp {
+  employers: List<TestClient>,
+  workers: Map<Int, ModelWorker> = Map(),
+  cleaning: Map<Int, Int> = Map(),  // Each room's cleaning nights.
+  today: Int = 1,
+  nights: List<Slept> = [],  // As the server last listed them.
+}
+
+data ListedNight is Json { night: Date, worker_id: Int, room_id: Int? }
+data Listed is Json { items: List<ListedNight> }
+
+fn read_nights() -> List<Slept> {
+  json.decode<Listed>(manager().get("/nights?from=2027-01-01").body).items.map(item => {
+    Slept {
+      worker: item.worker_id,
+      day: time.days_between(march(0), item.night),
+      room: item.room_id,
+    }
+  })
+}
+
+fn Camp.regular(self, worker: Int) -> Int? {
+  (@workers.get(worker) else panic("it was added")).regular
+}
+
+fn Camp.are_too_near(self, room: Int, a: Slept, b: Slept) -> Bool {
+  a.worker != b.worker and (a.day - b.day).abs() <= (@cleaning.get(room) else panic("it was added"))
+}
+
+fn Camp.is_blocked(self, room: Int, night: Slept) -> Bool {
+  @nights.any(other => other.room == room and @are_too_near(room, night, other))
+}
+
+fn Camp.collisions(self) -> List<Slept> {
+  @nights.filter(night => night.day >= @today and night.room != @regular(night.worker))
+}
+
+fn Camp.fits(self, worker: Int, room: Int) -> Bool {
+  @nights.filter(night => night.worker == worker and night.day >= @today).all(night => {
+    not @is_blocked(room, night) and not @collisions().any(other => {
+      @regular(other.worker) == room and @are_too_near(room, night, other)
+    })
+  })
+}
+
+// ## The rules
+
+fn Camp.check_state(self) {
+  for id, worker in @workers {
+    expect @nights.filter(night => night.worker == id).map(night => night.day)
+      == worker.days.keys().sorted()
+  }
+
+  for night in @nights {
+    if night.room is some(room) { expect not @is_blocked(room, night) }
+  }
+
+  for night in @collisions() {
+    expect @regular(night.worker) is some(regular) and @is_blocked(regular, night)
+    if night.room is none {
+      expect @cleaning.keys().all(room => @is_blocked(room, night))
+    }
+  }
+
+  expect manager().get("/collisions").int_at("items.size") == @collisions().size
+}
+
+// `moved` is the worker who was given another regular room, if any was.
+fn Camp.check_change(self, before: [Slept], moved: Int?) {
+  expect @nights.filter(night => night.day < @today) == before.filter(night => night.day < @today)
+
+  for was in before {
+    now = @nights.first_where(night => (night.worker, night.day) == (was.worker, was.day))
+      else continue
+    if was.worker != moved and was.room is not none and now.room != was.room {
+      expect now.room is not none and now.room == @regular(now.worker)
+    }
+  }
+
+  // A night that was scheduled earlier isn't kept out of its regular room by new ones alone.
+  earlier = @nights.filter(night => {
+    night.worker != moved and before.any(was => (was.worker, was.day) == (night.worker, night.day))
+      or night.day < @today
+  })
+
+  for night in @collisions().filter(night => earlier.has(night)) {
+    room = @regular(night.worker) else panic("check_state has tested that")
+    expect earlier.any(other => other.room == room and @are_too_near(room, night, other))
+  }
+}
+
+fn Camp.check_bills(self) {
+  let_pass(24h * (last_day + 2))
+  for i, employer in @employers {
+    occupied = @nights.count(night => night.worker % 2 == i and night.room is not none)
+    bill = employer.get("/employers/{i + 1}/bills/2027-03")
+    expect bill.int_at("nights") == occupied
+    expect bill.json_at("total")
+      == "{occupied * 301 / 2}.{if occupied % 2 == 0 { "00" } else { "50" }}"
+  }
+}
+
+// ## The changes
+
+data Plan { worker: Int, first: Int, last: Int, on: Int, off: Int, extra: List<Int> }
+
+fn Camp.draw_plan(self, edit rng: random.Rng, worker: Int) -> Plan {
+  first = 1 + rng.below(last_day)
+  var extra = List<Int>()
+  for _ in 0..rng.below(3) { extra.push(@today + rng.below(last_day - @today + 1)) }
+  Plan {
+    worker,
+    first,
+    last: first + rng.below(last_day - first + 1),
+    on: 1 + rng.below(5),
+    off: rng.below(6),
+    extra,
+  }
+}
+
+fn Camp.send(self, plan: Plan) -> scenarios.Reply {
+  rotation = scenes.rotation(plan.first, plan.last, plan.on, plan.off)
+  put_schedule(@employers[plan.worker % 2], plan.worker, [rotation], plan.extra)
+}
+
+fn Camp.note(edit self, plan: Plan) {
+  today = @today
+  edit worker = @workers.get(plan.worker) else panic("it was added")
+  worker.days.retain(day => day < today)
+  worker.days.extend(plan.extra)
+  var start = plan.first
+  while start <= plan.last {
+    for day in start..start + plan.on {
+      if today <= day <= plan.last { worker.days.add(day) }
+    }
+
+    start += plan.on + plan.off
+  }
+}
+
+fn Camp.add_room(edit self, cleaning_nights: Int) {
+  @cleaning[new_room("Room {@cleaning.size}", cleaning_nights)] = cleaning_nights
+}
+
+// Returns whether the worker's regular room changed.
+fn Camp.assign(edit self, id: Int, room: Int, allow_collisions: Bool) -> Bool {
+  fitting = @cleaning.keys().filter(each => @fits(id, each))
+  expect scenes.listed_ids("/workers/{id}/compatible-rooms").sorted() == fitting
+
+  is_new = @regular(id) != room
+  is_refused = is_new and not allow_collisions and not fitting.has(room)
+  reply = scenes.assign(id, room, allow_collisions)
+  expect reply.status() == if is_refused { 409 } else { 200 }
+  if is_refused or not is_new { return false }
+
+  if fitting.has(room) { expect reply.int_at("collisions.size") == 0 }
+  edit worker = @workers.get(id) else panic("it was added")
+  worker.regular = room
+  true
+}
+
+fn Camp.make_random_change(edit self, edit rng: random.Rng) {
+  (worker, before) = (1 + rng.below(worker_count), copy @nights)
+  var is_moved = false
+  match rng.below(20) {
+    0 => @add_room(1 + rng.below(3))
+    1 if @today < last_day => {
+      let_pass(24h)
+      @today += 1
+    }
+    2 => {
+      expect manager().delete("/workers/{worker}/room").status() == 204
+      @workers[worker] = ModelWorker {
+        ..@workers.get(worker) else panic("it was added"),
+        regular: none,
+      }
+
+      is_moved = true
+    }
+    3..=7 => is_moved = @assign(worker, 1 + rng.below(@cleaning.size), rng.below(2) == 0)
+    else => {
+      plan = @draw_plan(edit rng, worker)
+      expect @send(plan).status() == 200
+      @note(plan)
+    }
+  }
+
+  @nights = read_nights()
+  @check_state()
+  @check_change(before, if is_moved { worker } else { none })
+}
+
+// Six workers share three rooms. Those with even ids work for the first employer.
+fn new_camp() -> Camp {
+  var camp = Camp { employers: [new_employer("Acme"), new_employer("Bolt")] }
+  for cleaning_nights in [1, 1, 2] { camp.add_room(cleaning_nights) }
+  for id in 1..=worker_count {
+    expect scenes.new_regular(camp.employers[id % 2], "Worker {id}", 1 + id % 3, []) == id
+    camp.workers[id] = ModelWorker { regular: 1 + id % 3 }
+  }
+
+  camp
+}
+
+test "every rule holds after each change, and the bills match the nights" (seed: u64) {
+  set_time_limit(5m)
+  with_server(() => {
+    var rng = random.new(seed), camp = new_camp()
+    for _ in 0..40 { camp.make_random_change(edit rng) }
+    camp.check_bills()
+  })
+}
+
+test "every rule holds when changes race each other, fail and are sent again" {
+  set_time_limit(5m)
+  with_server(() => {
+    var rng = random.new(1), camp = new_camp()
+    for id in 1..=worker_count {
+      plan = camp.draw_plan(edit rng, id)
+      expect camp.send(plan).status() == 200
+      camp.note(plan)
+    }
+
+    var plans = List<Plan>()
+    for id in 1..=4 { plans.push(camp.draw_plan(edit rng, id)) }
+    _ = simulate(() => tasks.map_index(plans.size, i => camp.send(plans[i])))
+    for plan in plans {
+      expect camp.send(plan).status() == 200
+      camp.note(plan)
+    }
+
+    camp.nights = read_nights()
+    camp.check_state()
+  })
+}
