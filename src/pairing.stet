@@ -18,8 +18,10 @@ import ./workers { Worker }
 pub fn add_routes(edit router: http.Router<Text>) {
   router.query("GET /workers/:id/compatible-rooms", list_compatible_rooms)
   router.query("GET /rooms/:id/compatible-workers", list_compatible_workers)
-  router.change("PUT /workers/:id/room", assign_room, key: :ignored)
-  router.change("DELETE /workers/:id/room", unassign_room, key: :ignored)
+  router.with(planner.route_limits, group => {
+    group.change("PUT /workers/:id/room", assign_room, key: :ignored)
+    group.change("DELETE /workers/:id/room", unassign_room, key: :ignored)
+  })
 }
 
 // ## Finding pairs

@@ -3,10 +3,15 @@
 import sql { Row }
 import time { Date }
 import server/db { Tx }
+import server/http
 import ./access { Bookings, Room, Turn }
 import ./calendar { Calendar, RoomId, WorkerId }
 import ./lending
 import ./schedule { Night }
+
+// For the routes that call this module. A search for temporary rooms may load two years of every
+// room's calendar. Changes take turns, so only one request uses this much at a time.
+pub const route_limits = http.Options { cpu: 10s, memory: 1 << 30 }
 
 // The worker whose bookings are being changed.
 pub data Subject is Row { id: WorkerId, employer_id: Int, regular_room_id: RoomId? }

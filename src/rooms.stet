@@ -11,7 +11,7 @@ import ./calendar { CleaningNights, RoomId, WorkerId }
 import ./planner
 
 pub fn add_routes(edit router: http.Router<Text>) {
-  router.change("POST /rooms", add_room)
+  router.with(planner.route_limits, group => { group.change("POST /rooms", add_room) })
   router.read("GET /rooms", list_rooms)
 }
 

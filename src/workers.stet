@@ -17,7 +17,9 @@ pub fn add_routes(edit router: http.Router<Text>) {
   router.change("POST /workers", add_worker)
   router.read("GET /workers", list_workers)
   router.read("GET /workers/:id/schedule", show_schedule)
-  router.change("PUT /workers/:id/schedule", replace_schedule, key: :ignored)
+  router.with(planner.route_limits, group => {
+    group.change("PUT /workers/:id/schedule", replace_schedule, key: :ignored)
+  })
 }
 
 const max_workers_per_employer = 20_000

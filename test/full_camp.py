@@ -1,0 +1,147 @@
+#!/usr/bin/env python3
+"""Runs two copies of the built server on a full camp, booked as far ahead as allowed.
+
+ROOMS sets the size, and has to be at least 100.
+"""
+import json
+import os
+import shutil
+import subprocess
+import sys
+import time
+import urllib.request
+from concurrent.futures import ThreadPoolExecutor
+from datetime import date, timedelta
+
+ROOMS = int(os.environ.get("ROOMS", 150))
+MANAGER = "a-token-for-this-script"
+PORTS = [int(os.environ["PORT"]), int(os.environ["PORT"]) + 1]
+
+
+def sql(statements):
+    command = ["psql", os.environ["DATABASE_URL"], "-qAt", "-v", "ON_ERROR_STOP=1", "-c", statements]
+    return subprocess.run(command, check=True, stdout=subprocess.PIPE, text=True).stdout.strip()
+
+
+def call(token, method, path, body=None, port=PORTS[0]):
+    request = urllib.request.Request(
+        f"http://127.0.0.1:{port}{path}",
+        method=method,
+        data=None if body is None else json.dumps(body).encode(),
+        headers={"authorization": f"Bearer {token}", "content-type": "application/json"},
+    )
+    began = time.monotonic()
+    with urllib.request.urlopen(request, timeout=60) as reply:
+        text = reply.read()
+    print(f"{time.monotonic() - began:6.2f} s  {method} {path}", flush=True)
+    return json.loads(text) if text else None
+
+
+def listed_ids(path):
+    return [item["id"] for item in call(MANAGER, "GET", path)["items"]]
+
+
+def wait_until_ready(port):
+    for _ in range(300):
+        try:
+            return urllib.request.urlopen(f"http://127.0.0.1:{port}/healthz", timeout=5).close()
+        except OSError:
+            time.sleep(0.1)
+    sys.exit("the server didn't start")
+
+
+def fill_camp(start):
+    """Room n is shared by workers 2n - 1 and 2n, who have 13 nights on and 15 off, two weeks apart."""
+    sql(f"""
+        insert into room (name, cleaning_nights) select n, 1 from generate_series(1, {ROOMS}) n;
+        insert into worker (employer_id, name, regular_room_id)
+          select 1, 'Worker ' || n, (n + 1) / 2 from generate_series(1, {2 * ROOMS}) n""")
+    for first in range(1, 2 * ROOMS, 100):
+        sql(f"""
+            insert into booking (employer_id, worker_id, night, regular_room_id, room_id)
+            select 1, id, date '{start}' + day, regular_room_id, regular_room_id
+            from worker, generate_series(0, 730) day
+            where id between {first} and {first + 99} and (day + (id + 1) % 2 * 14) % 28 < 13
+            order by id, day""")
+    sql("analyze room, worker, booking")
+
+
+def check_camp():
+    # This is tomorrow, so that midnight can pass while the script runs.
+    start = date.fromisoformat(sql("select (now() at time zone 'America/Edmonton')::date + 1"))
+    end = start + timedelta(730)
+    call(MANAGER, "POST", "/employers", {"name": "Acme", "nightly_rate": 150})
+    acme = call(MANAGER, "POST", "/employers/1/token", {})["token"]
+    fill_camp(start)
+
+    def stay_every_night(worker, port=PORTS[0]):
+        always = {"first_night": str(start), "last_night": str(end), "nights_on": 1, "nights_off": 0}
+        extra = [str(start + timedelta(day % 731)) for day in range(1000)]
+        body = {"rotations": [always], "extra_nights": extra}
+        return call(acme, "PUT", f"/workers/{worker}/schedule", body, port)["collisions"]
+
+    def temporary_rooms(worker):
+        listed = call(acme, "GET", f"/collisions?worker_id={worker}&through={end}")["items"]
+        return {collision["temporary_room_id"] for collision in listed}
+
+    # Worker 100 gives up a room, which is then the only one that they fit.
+    call(MANAGER, "DELETE", "/workers/100/room")
+    assert listed_ids("/workers/100/compatible-rooms") == [50]
+    assert listed_ids("/rooms/50/compatible-workers") == list(range(2, 2 * ROOMS + 1, 2))[:1000]
+    assert listed_ids("/rooms/51/compatible-workers") == []
+    assert call(MANAGER, "PUT", "/workers/100/room", {"room_id": 50}) == {"collisions": []}
+
+    # The camp is full, so every room is searched and none is found, until one is added.
+    collisions = stay_every_night(1)
+    assert len(collisions) == 731 - (26 * 13 + 3), len(collisions)
+    assert temporary_rooms(1) == {None}
+    spare = call(MANAGER, "POST", "/rooms", {"name": "Spare 1"})["id"]
+    assert temporary_rooms(1) == {spare}
+
+    # Four workers race through the two copies for one more spare room.
+    spare = call(MANAGER, "POST", "/rooms", {"name": "Spare 2"})["id"]
+    rivals = [3, 5, 7, 9]
+    with ThreadPoolExecutor(len(rivals)) as pool:
+        list(pool.map(stay_every_night, rivals, PORTS * 2))
+    outcomes = [temporary_rooms(worker) for worker in rivals]
+    assert outcomes.count({spare}) == 1 and outcomes.count({None}) == 3, outcomes
+
+    # Worker 2 leaves, so worker 1 goes back to their room, and frees a spare for one of the others.
+    call(acme, "PUT", "/workers/2/schedule", {"rotations": [], "extra_nights": []})
+    assert temporary_rooms(1) == set()
+    assert [temporary_rooms(worker) for worker in rivals].count({None}) == 2
+
+    # Worker 3 is moved into a room that's already paired, so all of their nights collide.
+    moved = call(MANAGER, "PUT", "/workers/3/room", {"room_id": 50, "allow_collisions": True})
+    assert len(moved["collisions"]) == 731
+
+    for token in [MANAGER, acme]:
+        counted = call(token, "GET", f"/occupancy?from={start}&through={start + timedelta(999)}")
+        assert len(counted["nights"]) == 1000
+        for path in ["/nights", "/collisions", "/workers", "/nights?worker_id=77", "/nights?room_id=77"]:
+            call(token, "GET", path)
+    call(MANAGER, "GET", "/rooms")
+
+    assert call(acme, "GET", f"/employers/1/bills/{start:%Y-%m}")["nights"] == 0
+
+
+def main():
+    if not shutil.which("psql"):
+        with open(os.environ["SKIP_FILE"], "w") as reason:
+            reason.write("psql isn't installed")
+        return
+
+    servers = []
+    try:
+        for port in PORTS:
+            settings = {**os.environ, "PORT": str(port), "MANAGER_TOKEN": MANAGER}
+            servers.append(subprocess.Popen([os.environ["PROGRAM"]], env=settings))
+            wait_until_ready(port)
+        check_camp()
+    finally:
+        for server in servers:
+            server.terminate()
+            server.wait()
+
+
+main()
