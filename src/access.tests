@@ -1,4 +1,5 @@
 import server/access_test { Customer }
+import server/request_search
 import server/scenarios
 import ./scenes { manager, new_employer, new_worker, with_server }
 
@@ -35,4 +36,9 @@ fn set_up_employer(name: Str) -> Customer {
 test "each route keeps employers apart" {
   set_time_limit(5m)
   access_test.run(with_server, set_up_employer)
+}
+
+test "no generated request gets a 500" (seed: request_search.Seed) {
+  set_time_limit(5m)
+  request_search.run(with_server, seed, set_up_employer)
 }

@@ -45,3 +45,15 @@ test "the list of nights says who is in a room, a page at a time" {
     expect manager().get("/nights?after={next}").text_at("items.0.worker") == "Cy"
   })
 }
+
+test "dates at the ends of the calendar are answered or refused" {
+  with_server(() => {
+    bolt = set_up_full_camp()
+    expect counts(bolt, "?from=9999-12-31") == [(0, 0, 0, 0)]
+    expect bolt.get("/employers/2/bills/9999-12").int_at("nights") == 0
+
+    // Postgres has no year 0.
+    expect bolt.get("/nights?from=0000-01-01").status() == 400
+    expect bolt.get("/employers/2/bills/0000-01").status() == 400
+  })
+}
