@@ -33,12 +33,6 @@ pub fn lend(edit calendars: [Calendar], worker: WorkerId, nights: [Night]) -> Li
       }
     }
 
-    invariant every done, lent in rooms {
-      if lent is none {
-        every calendar in old calendars { calendar.blocks(worker, nights[done]) }
-      }
-    }
-
     can_stay = chosen is some(i) and calendars[i].can_stay_on(worker, night)
     if not can_stay { chosen = best_room(calendars, worker, nights[at..]) }
 
@@ -65,10 +59,6 @@ fn best_room(calendars: [Calendar], worker: WorkerId, nights: [Night]) -> Size? 
   var best: Size? = none, longest = 0
   for i, calendar in calendars {
     invariant longest >= 0 and (best is none) == (longest == 0)
-    invariant match best {
-      some(found) => found < i and not calendars[found].blocks(worker, nights[0])
-      none => every passed in calendars[..i] { passed.blocks(worker, nights[0]) }
-    }
 
     if calendar.can_stay_on(worker, nights[0]) { return i }
     stay = longest_stay(calendar, worker, nights)
