@@ -41,6 +41,12 @@ fn Rotation.has(self, night: Night) -> Bool {
 }
 
 fn Schedule.has(self, night: Night) -> Bool {
+  spec is_in_stretch = any rotation in @rotations {
+    any stretch: Int { rotation.has_in_stretch(stretch, night) }
+  }
+
+  claim result == (is_in_stretch or any extra in @extra_nights { extra.day_number() == night })
+
   @rotations.any(rotation => rotation.has(night))
     or @extra_nights.any(extra => extra.day_number() == night)
 }
