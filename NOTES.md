@@ -13,3 +13,18 @@
 4. A worker who has a regular room sleeps there whenever it's free, and goes without a room only when none is free.
 5. An employer is billed once for each night that one of its workers had a room, and for nothing else. Past nights never change.
 6. An employer never sees or changes another's workers or bills.
+
+## Other rules
+- The camp's time zone is America/Edmonton. Tonight can be changed until midnight, and a night is billed from 06:00 the next morning.
+- A rotation may begin in the past, which only sets its rhythm. An extra night can't be added once it has passed. An extra night inside a rotation counts once.
+- A worker's rotations can't overlap, and a schedule reaches at most 731 nights past tonight.
+- A worker with no regular room has no room at all, isn't billed, and has no collisions. `GET /occupancy` counts them in `without_room`.
+- Only the nights that collide are moved, so a worker may change rooms during a stretch.
+- A guest keeps a temporary room even against that room's own regular, if the regular's schedule changes later.
+- A displaced worker is moved back as soon as the regular room is free, even for tonight, and before the changed worker's new nights are booked.
+- When several workers are waiting for a room, the night that was booked first is tried first. Changing a worker's regular room books all of their upcoming nights again, behind everyone else's.
+- A temporary room is last night's room if that's still free, or else the one that's free the longest, or else the one that was added first. It may be anyone's regular room.
+- Workers of different employers may share a room. An employer sees its workers' rooms, but not who else uses them.
+- Only an employer changes its workers' schedules. The manager can't.
+- Rooms, employers and workers are never renamed or deleted. A worker who leaves is given an empty schedule.
+- An employer may have 20,000 workers. A schedule may have 100 rotations and 1,000 extra nights, and a rotation up to 365 nights on and 365 off. Names have up to 100 characters, and a nightly rate is at most $10,000.
