@@ -113,5 +113,28 @@ pub Migrations is db.Schema {
       "booking",
       "old.night >= (now() at time zone 'America/Edmonton')::date",
     ),
+    // Deleting a booking would get around nobody_is_put_out. So one may go only if its own worker's
+    // schedule no longer has that night, or their regular room has changed, or they had none. A
+    // schedule may have dates in the year 0, which Postgres calls 1 BC.
+    db_rules.on_delete(
+      "only_own_change_drops_booking",
+      "booking",
+      """
+        (old.regular_room_id is null and old.room_id is null) or not exists (
+          select 1 from worker
+          where worker.id = old.worker_id
+            and worker.regular_room_id is not distinct from old.regular_room_id
+            and (worker.schedule -> 'extra_nights' @> to_jsonb(old.night) or exists (
+              select 1 from (
+                select regexp_replace(saved.first_night, '^0000(.*)', '0001\\1 BC')::date as first_night,
+                  regexp_replace(saved.last_night, '^0000(.*)', '0001\\1 BC')::date as last_night,
+                  saved.nights_on, saved.nights_on + saved.nights_off as cycle
+                from jsonb_to_recordset(worker.schedule -> 'rotations')
+                  as saved (first_night text, last_night text, nights_on int, nights_off int)
+                ) rotation
+              where old.night between rotation.first_night and rotation.last_night
+                and (old.night - rotation.first_night) % rotation.cycle < rotation.nights_on)))
+        """,
+    ),
   ]
 }

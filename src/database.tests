@@ -1,9 +1,12 @@
 // No route should ever send these writes, so they go straight to the database.
 import keys
 import sql
+import time { Date }
 import server/scenarios
+import ./schedule { Rotation }
 import ./scenes {
-  let_pass, new_employer, new_regular, new_room, put_schedule, run_sql, stretch, with_server,
+  let_pass, new_employer, new_regular, new_room, put_schedule, run_sql, run_transaction, stretch,
+  with_server,
 }
 
 with scenarios
@@ -22,8 +25,10 @@ fn with_camp(scene: fn()) {
   })
 }
 
-fn is_refused_by(rule: Str, statement: Sql) -> Bool {
-  run_sql(statement) catch e { return "{e.detail()}".contains(rule) }
+fn is_refused_by(rule: Str, statement: Sql) -> Bool { is_transaction_refused_by(rule, [statement]) }
+
+fn is_transaction_refused_by(rule: Str, statements: [Sql]) -> Bool {
+  run_transaction(statements) catch e { return "{e.detail()}".contains(rule) }
   false
 }
 
@@ -37,6 +42,14 @@ fn insert(worker: Int, day: Int, room: Int) -> Sql {
 fn move(worker: Int, day: Int, room: Int?) -> Sql {
   "update booking set room_id = {room} where worker_id = {worker} and night = {scenes.march(day)}"
 }
+
+fn drop(worker: Int, day: Int) -> Sql {
+  "delete from booking where worker_id = {worker} and night = {scenes.march(day)}"
+}
+
+fn clear_schedule(worker: Int) -> Sql { "update worker set schedule = default where id = {worker}" }
+
+fn give_room_2(worker: Int) -> Sql { "update worker set regular_room_id = 2 where id = {worker}" }
 
 test "the database refuses a second worker in a room, or one too soon after another" {
   with_camp(() => {
@@ -57,11 +70,63 @@ test "the database refuses to put a worker out of a room" {
   })
 }
 
+const drop_rule: Str = "only_own_change_drops_booking"
+
+test "the database refuses to hand a room to someone else by booking both workers again" {
+  with_camp(() => {
+    swap = [drop(1, 4), drop(2, 5), insert(1, 4, room: 2), insert(2, 5, room: 1)]
+    expect is_transaction_refused_by(drop_rule, swap)
+
+    // It's no different if the schedule of the one who gains the room has changed.
+    expect is_transaction_refused_by(drop_rule, [clear_schedule(2)] + swap)
+    expect (scenes.chart(1), scenes.chart(2)) == ("AAAA", ".?..?")
+  })
+}
+
+test "only a change to a worker's own schedule or regular room lets a booking go" {
+  with_camp(() => {
+    expect is_transaction_refused_by(drop_rule, [give_room_2(2), drop(1, 4)])
+
+    // Bo has no room on this night, but would lose his place in line.
+    expect is_refused_by(drop_rule, drop(2, 5))
+
+    run_transaction([drop(1, 4), give_room_2(1)])
+    run_transaction([drop(2, 5), clear_schedule(2)])
+  })
+}
+
+fn date(text: Str) -> Date { Date.parse(text) else panic("that's a date") }
+
+// The rule works out a schedule's nights in SQL, so this compares it with the server's own answer.
+test "the database keeps just the nights that a schedule has" {
+  // Postgres has no year 0, but a rotation may begin then.
+  first = each("2027-03-03", "2027-02-20", "0000-02-29", "0001-01-01")
+  with_server(() => {
+    (acme, room) = (new_employer("Acme"), new_room("A"))
+    ann = new_regular(acme, "Ann", room, [stretch(1, 22)])
+    early = scenes.rotation(1, 12, 3, 2)
+    began = Rotation { ..early, first_night: date(first) }
+    ended = Rotation { ..early, first_night: date("0000-01-01"), last_night: date("0000-01-02") }
+
+    // This drops the nights that it lacks, which the rule has to allow.
+    rotations = [scenes.rotation(15, 19, 2, 2), ended, began]
+    expect put_schedule(acme, ann, rotations, [22]).status() == 200
+
+    chart = scenes.chart(ann)
+    for day in 1..=22 {
+      if chart[day - 1] != '.' { expect is_refused_by(drop_rule, drop(ann, day)) }
+    }
+  })
+}
+
 test "the database refuses to book a night twice, or to change a past one" {
   with_camp(() => {
     expect is_refused_by("one_booking_a_night", insert(1, 4, room: 2))
     expect is_refused_by("past_night_is_not_added", insert(2, 1, room: 2))
     expect is_refused_by("past_night_is_not_changed", move(2, 2, room: 2))
+
+    // Without their schedules, only the date keeps a booking from being dropped.
+    run_transaction([clear_schedule(1), clear_schedule(2)])
     expect is_refused_by(
       "past_night_is_not_removed",
       "delete from booking where night = '2027-03-02'",

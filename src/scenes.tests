@@ -39,9 +39,13 @@ pub fn new_worker(employer: TestClient, name: Str) -> Int {
 }
 
 // Writes straight to the scene's database, as another program might.
-pub fn run_sql(statement: Sql) {
+pub fn run_sql(statement: Sql) { run_transaction([statement]) }
+
+pub fn run_transaction(statements: [Sql]) {
   with db.Pool = db.new_pool(), db.Db = test_db.of_scene() {
-    db.transaction(tx => tx.execute(db.unchecked(statement)))
+    db.transaction(tx => {
+      for statement in statements { tx.execute(db.unchecked(statement)) }
+    })
   }
 }
 
