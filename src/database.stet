@@ -136,5 +136,13 @@ pub Migrations is db.Schema {
                 and (old.night - rotation.first_night) % rotation.cycle < rotation.nights_on)))
         """,
     ),
+    // Bills are worked out from the rate, so a new one would change those of past months.
+    db_rules.on_update("nightly_rate_is_fixed", "employer", "new.nightly_rate = old.nightly_rate"),
+    // The gap is only checked when a booking is written, so a longer one wouldn't be kept.
+    db_rules.on_update(
+      "cleaning_nights_are_fixed",
+      "room",
+      "new.cleaning_nights = old.cleaning_nights",
+    ),
   ]
 }

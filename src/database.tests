@@ -134,3 +134,11 @@ test "the database refuses to book a night twice, or to change a past one" {
     run_sql("delete from booking where night = '2027-03-03'")
   })
 }
+
+test "the database refuses to change a rate or a cleaning gap under the nights that are booked" {
+  with_camp(() => {
+    expect is_refused_by("nightly_rate_is_fixed", "update employer set nightly_rate = 1")
+    expect is_refused_by("cleaning_nights_are_fixed", "update room set cleaning_nights = 2")
+    run_transaction(["update employer set name = 'Apex'", "update room set name = name || '1'"])
+  })
+}
