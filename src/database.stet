@@ -97,7 +97,8 @@ pub Migrations is db.Schema {
           and (old.room_id is null or new.room_id = old.regular_room_id)
         """,
     ),
-    // These three have the same time zone as clock.stet.
+    // A step that has run can't change, so these three spell out clock.stet's time zone.
+    // clock.tests checks that all four agree.
     db_rules.on_insert(
       "past_night_is_not_added",
       "booking",

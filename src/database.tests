@@ -1,12 +1,11 @@
 // No route should ever send these writes, so they go straight to the database.
 import keys
 import sql
-import time { Date }
 import server/scenarios
 import ./schedule { Rotation }
 import ./scenes {
-  let_pass, new_employer, new_regular, new_room, put_schedule, run_sql, run_transaction, stretch,
-  with_server,
+  date, is_refused_by, is_transaction_refused_by, let_pass, new_employer, new_regular, new_room,
+  put_schedule, run_sql, run_transaction, stretch, with_server,
 }
 
 with scenarios
@@ -23,13 +22,6 @@ fn with_camp(scene: fn()) {
     run_sql("insert into room (name, cleaning_nights) values ('B', 1)")
     scene()
   })
-}
-
-fn is_refused_by(rule: Str, statement: Sql) -> Bool { is_transaction_refused_by(rule, [statement]) }
-
-fn is_transaction_refused_by(rule: Str, statements: [Sql]) -> Bool {
-  run_transaction(statements) catch e { return "{e.detail()}".contains(rule) }
-  false
 }
 
 fn insert(worker: Int, day: Int, room: Int) -> Sql {
@@ -94,8 +86,6 @@ test "only a change to a worker's own schedule or regular room lets a booking go
     run_transaction([drop(2, 5), clear_schedule(2)])
   })
 }
-
-fn date(text: Str) -> Date { Date.parse(text) else panic("that's a date") }
 
 // The rule works out a schedule's nights in SQL, so this compares it with the server's own answer.
 test "the database keeps just the nights that a schedule has" {

@@ -49,6 +49,17 @@ pub fn run_transaction(statements: [Sql]) {
   }
 }
 
+pub fn is_refused_by(rule: Str, statement: Sql) -> Bool {
+  is_transaction_refused_by(rule, [statement])
+}
+
+pub fn is_transaction_refused_by(rule: Str, statements: [Sql]) -> Bool {
+  run_transaction(statements) catch e { return "{e.detail()}".contains(rule) }
+  false
+}
+
+pub fn date(text: Str) -> Date { Date.parse(text) else panic("that's a date") }
+
 // A scene begins on 1 March 2027, at 02:00 at the camp. Days past 31 run on into the next months.
 pub fn march(day: Int) -> Date { Date.from_day_number(20_877 + day) }
 

@@ -1,0 +1,100 @@
+// The camp's time zone is written in clock.stet and in three of the database's rules. These tests
+// hold all four to the same moments, which are worked out by hand, in UTC.
+import keys
+import server/scenarios { TestClient }
+import ./scenes {
+  is_refused_by, let_pass, manager, march, new_employer, new_regular, new_room, new_worker,
+  put_schedule, run_sql, with_server,
+}
+
+with scenarios
+with Keys, keys.KeyChecks = scenes.server_keys()
+
+// In 2027, Alberta's clocks go forward on 14 March and back on 7 November, at 02:00.
+table Boundary | night: Str   | midnight: Str          | morning: Str {
+  winter       | "2027-03-02" | "2027-03-03T07:00:00Z" | "2027-03-03T13:00:00Z"
+  short_night  | "2027-03-13" | "2027-03-14T07:00:00Z" | "2027-03-14T12:00:00Z"
+  after_short  | "2027-03-14" | "2027-03-15T06:00:00Z" | "2027-03-15T12:00:00Z"
+  end_of_june  | "2027-06-30" | "2027-07-01T06:00:00Z" | "2027-07-01T12:00:00Z"
+  long_night   | "2027-11-06" | "2027-11-07T06:00:00Z" | "2027-11-07T13:00:00Z"
+  after_long   | "2027-11-07" | "2027-11-08T07:00:00Z" | "2027-11-08T13:00:00Z"
+  end_of_year  | "2027-12-31" | "2028-01-01T07:00:00Z" | "2028-01-01T13:00:00Z"
+}
+
+fn Boundary.date(self) -> Date { scenes.date(@night) }
+
+// The night's day, as the scenes' helpers count them.
+fn Boundary.day(self) -> Int { time.days_between(march(0), @date()) }
+
+fn wait_until(utc: Str, plus: Duration) {
+  moment = time.parse(utc) else panic("that's a time")
+  let_pass(moment + plus - Moment.from_ms(scenarios.checkpoint().at))
+}
+
+fn count_nights(employer: TestClient, worker: Int) -> Int {
+  employer.get("/nights?from=2027-01-01&worker_id={worker}").int_at("items.size")
+}
+
+test "an employer can change a night until the camp's midnight, all year" {
+  boundary = each(Boundary.all)
+  with_server(() => {
+    (acme, night) = (new_employer("Acme"), [scenes.stretch(boundary.day(), boundary.day())])
+    (ann, bo) = (new_regular(acme, "Ann", new_room("A"), night), new_worker(acme, "Bo"))
+
+    wait_until(boundary.midnight, -30s)
+    expect manager().get("/occupancy").text_at("nights.0.night") == boundary.night
+    expect put_schedule(acme, ann, []).status() == 200
+    expect count_nights(acme, ann) == 0
+    expect put_schedule(acme, ann, [], [boundary.day()]).status() == 200
+    expect count_nights(acme, ann) == 1
+
+    wait_until(boundary.midnight, 30s)
+    expect manager().get("/occupancy").text_at("nights.0.night") == "{march(boundary.day() + 1)}"
+    expect put_schedule(acme, ann, []).status() == 200
+    expect put_schedule(acme, bo, night).status() == 200
+    expect put_schedule(acme, bo, [], [boundary.day()]).contains("extra_night_is_past")
+    expect (count_nights(acme, ann), count_nights(acme, bo)) == (1, 0)
+  })
+}
+
+test "the database closes a night at the same midnight" {
+  boundary = each(Boundary.all)
+  with_server(() => {
+    acme = new_employer("Acme")
+    _ = (new_room("A"), new_worker(acme, "Ann"), new_worker(acme, "Bo"))
+    add_ann: Sql = """
+      insert into booking (employer_id, worker_id, night, regular_room_id)
+      values (1, 1, {boundary.date()}, 1)
+      """
+    add_bo: Sql =
+      "insert into booking (employer_id, worker_id, night) values (1, 2, {boundary.date()})"
+    house_ann: Sql = "update booking set room_id = 1"
+    remove_ann: Sql = "delete from booking"
+
+    wait_until(boundary.midnight, -30s)
+    for statement in [add_ann, house_ann, remove_ann, add_ann] { run_sql(statement) }
+
+    wait_until(boundary.midnight, 30s)
+    expect is_refused_by("past_night_is_not_added", add_bo)
+    expect is_refused_by("past_night_is_not_changed", house_ann)
+    expect is_refused_by("past_night_is_not_removed", remove_ann)
+  })
+}
+
+test "a night is billed from 06:00 at the camp, all year, and the last one makes its bill final" {
+  boundary = each(Boundary.all)
+  with_server(() => {
+    acme = new_employer("Acme")
+    _ = new_regular(acme, "Ann", new_room("A"), [
+      scenes.stretch(boundary.day(), boundary.day() + 1),
+    ])
+    path = "/employers/1/bills/{boundary.date().year_month()}"
+
+    wait_until(boundary.morning, -30s)
+    expect (acme.get(path).int_at("nights"), acme.get(path).json_at("is_final")) == (0, "false")
+
+    wait_until(boundary.morning, 30s)
+    expect acme.get(path).int_at("nights") == 1
+    expect acme.get(path).json_at("is_final") == "{boundary is :end_of_june | :end_of_year}"
+  })
+}
