@@ -72,8 +72,43 @@ pub fn Schedule.upcoming_nights(self, tonight: Night) -> List<Night> {
 
 pub type Refusal = ends_before_start | rotations_overlap | too_far_ahead | extra_night_is_past
 
+// Whether some date is within both rotations, be it a night on or a night off.
+spec fn Rotation.overlaps(self, other: Rotation) -> Bool {
+  max(@first_night.day_number(), other.first_night.day_number())
+    <= min(@last_night.day_number(), other.last_night.day_number())
+}
+
+spec fn any_overlap(rotations: [Rotation]) -> Bool {
+  any i, one in rotations {
+    any j, other in rotations { i != j and one.overlaps(other) }
+  }
+}
+
+// Whether this is a true reason not to let the schedule replace the `saved` one. The limit is
+// NOTES.md's, and is written out so that a slip in `max_nights_ahead` would show.
+spec fn Schedule.deserves(self, refusal: Refusal, saved: Schedule, tonight: Night) -> Bool {
+  match refusal {
+    :ends_before_start => any rotation in @rotations {
+      rotation.last_night.day_number() < rotation.first_night.day_number()
+    }
+    :rotations_overlap => any_overlap(@rotations)
+    :too_far_ahead => (any rotation in @rotations {
+      rotation.last_night.day_number() > tonight + 731
+    }) or any extra in @extra_nights { extra.day_number() > tonight + 731 }
+    :extra_night_is_past => any extra in @extra_nights {
+      extra.day_number() < tonight and every entered in saved.extra_nights { entered != extra }
+    }
+  }
+}
+
 // Says why this can't replace the `saved` schedule, if it can't.
 pub fn Schedule.refusal(self, saved: Schedule, tonight: Night) -> Refusal? {
+  // It's refused just when there's a reason to, and the reason that's given is true.
+  claim match result {
+    some(refusal) => @deserves(refusal, saved, tonight)
+    none => every refusal: Refusal { not @deserves(refusal, saved, tonight) }
+  }
+
   // A schedule that's accepted has no night too far ahead to be booked.
   claim if result is none {
     every night: Night {
@@ -105,6 +140,9 @@ pub fn Schedule.refusal(self, saved: Schedule, tonight: Night) -> Refusal? {
 }
 
 fn Schedule.has_overlapping_rotations(self) -> Bool {
+  proved require every rotation in @rotations { rotation.first_night <= rotation.last_night }
+  claim result == any_overlap(@rotations)
+
   in_order = @rotations.sorted_by(rotation => rotation.first_night)
   for i in 1..in_order.size {
     if in_order[i].first_night <= in_order[i - 1].last_night { return true }
