@@ -2,6 +2,11 @@
 import ./calendar { Calendar, RoomId, WorkerId }
 import ./schedule { Night }
 
+// Whether `rooms`, which goes with `nights`, gives this room for this night.
+spec fn is_lent(room_id: RoomId, night: Night, nights: [Night], rooms: [RoomId?]) -> Bool {
+  any at, lent in rooms { lent == some(room_id) and nights.get(at) == some(night) }
+}
+
 // Books a room for each of the worker's nights, and returns it, or none where no room is free.
 pub fn lend(edit calendars: [Calendar], worker: WorkerId, nights: [Night]) -> List<RoomId?> {
   claim result.size == nights.size
@@ -18,6 +23,14 @@ pub fn lend(edit calendars: [Calendar], worker: WorkerId, nights: [Night]) -> Li
     }
   }
 
+  // Nothing else is booked, so a room that isn't returned stays free for whoever is waiting next.
+  claim every i, calendar in calendars {
+    every taken, sleeper in calendar.sleepers {
+      (old calendars)[i].sleepers.get(taken) == some(sleeper)
+        or sleeper == worker and is_lent(calendar.room_id, taken, nights, result)
+    }
+  }
+
   // A night goes without only if every room was taken.
   claim every at, lent in result {
     if lent is none {
@@ -29,7 +42,8 @@ pub fn lend(edit calendars: [Calendar], worker: WorkerId, nights: [Night]) -> Li
   for at, night in nights {
     invariant every i, calendar in calendars {
       every taken, sleeper in calendar.sleepers {
-        sleeper == worker or (old calendars)[i].sleepers.get(taken) == some(sleeper)
+        (old calendars)[i].sleepers.get(taken) == some(sleeper)
+          or sleeper == worker and is_lent(calendar.room_id, taken, nights, rooms)
       }
     }
 
