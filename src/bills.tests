@@ -58,3 +58,41 @@ test "a stretch across the end of a month is split between two bills" {
     expect acme.get("/employers/1/bills/2027-04").json_at("is_final") == "false"
   })
 }
+
+test "each employer is billed at its own rate, even in a room that it shares" {
+  with_server(() => {
+    room = new_room("A")
+    employers = [
+      new_employer("Acme", "99.99"),
+      new_employer("Bolt", "10000"),
+      new_employer("Core", "0"),
+    ]
+    for i, employer in employers {
+      _ = new_regular(employer, "Ann", room, [stretch(1 + 4 * i, 3 + 4 * i)])
+    }
+
+    let_pass(24h * 12)
+    for i, total in ["299.97", "30000.00", "0.00"] {
+      path = "/employers/{i + 1}/bills/2027-03"
+      bill = employers[i].get(path)
+      expect (bill.int_at("employer.id"), bill.int_at("nights")) == (i + 1, 3)
+      expect (bill.json_at("total"), bill.json_at("lines.0.amount")) == (total, total)
+
+      // The manager can reach every employer's rate and bookings, and still gets the same bill.
+      expect manager().get(path).body == bill.body
+    }
+  })
+}
+
+test "a night is billed in the month and the year of its evening" {
+  with_server(() => {
+    // These are the 31st of March, and then the 29th of February to the 2nd of March in 2028.
+    _ = new_regular(new_employer("Acme"), "Ann", new_room("A"), [
+      stretch(31, 31),
+      stretch(366, 368),
+    ])
+    let_pass(24h * 400)
+    months = ["2027-02", "2027-03", "2027-04", "2028-02", "2028-03"]
+    expect months.map(month => billed_nights(1, month)) == [0, 1, 0, 1, 2]
+  })
+}

@@ -6,6 +6,7 @@ import random
 import tasks
 import time { Date }
 import server/scenarios { TestClient }
+import ./employers { Dollars }
 import ./scenes {
   let_pass, manager, march, new_employer, new_room, new_worker, put_schedule, with_server,
 }
@@ -16,6 +17,7 @@ with Keys, keys.KeyChecks = scenes.server_keys()
 // Days are counted from 1 March.
 const last_day = 18
 const worker_count = 6
+const rates: List<Dollars> = [150.50, 87.13]
 
 data Slept { worker: Int, day: Int, room: Int? }
 data ModelWorker { days: Set<Int> = Set(), regular: Int? = none }
@@ -111,14 +113,21 @@ fn Camp.check_change(self, before: [Slept], moved: Int?) {
   }
 }
 
+data BilledLine is Json { worker_id: Int, nights: Int, amount: Dollars }
+data Billed is Json { lines: List<BilledLine>, nights: Int, total: Dollars }
+
 fn Camp.check_bills(self) {
   let_pass(24h * (last_day + 2))
   for i, employer in @employers {
-    occupied = @nights.count(night => night.worker % 2 == i and night.room is not none)
-    bill = employer.get("/employers/{i + 1}/bills/2027-03")
-    expect bill.int_at("nights") == occupied
-    expect bill.json_at("total")
-      == "{occupied * 301 / 2}.{if occupied % 2 == 0 { "00" } else { "50" }}"
+    occupied = @nights.filter(night => night.worker % 2 == i and night.room is not none)
+    lines = occupied.map(night => night.worker).sorted().chunks_by(worker => worker).map(same => {
+      BilledLine { worker_id: same[0], nights: same.size, amount: rates[i] * same.size }
+    })
+
+    for client in [employer, manager()] {
+      expect json.decode<Billed>(client.get("/employers/{i + 1}/bills/2027-03").body)
+        == Billed { lines, nights: occupied.size, total: rates[i] * occupied.size }
+    }
   }
 }
 
@@ -214,7 +223,10 @@ fn Camp.make_random_change(edit self, edit rng: random.Rng) {
 
 // Six workers share three rooms. Those with even ids work for the first employer.
 fn new_camp() -> Camp {
-  var camp = Camp { employers: [new_employer("Acme"), new_employer("Bolt")] }
+  var camp = Camp {
+    employers: [new_employer("Acme", "{rates[0]}"), new_employer("Bolt", "{rates[1]}")],
+  }
+
   for cleaning_nights in [1, 1, 2] { camp.add_room(cleaning_nights) }
   for id in 1..=worker_count {
     expect scenes.new_regular(camp.employers[id % 2], "Worker {id}", 1 + id % 3, []) == id

@@ -26,10 +26,9 @@ fn with_token(name: Str, token: Str) -> TestClient {
 
 pub fn manager() -> TestClient { with_token("manager", manager_token) }
 
-// Its rate is $150.50 a night.
-pub fn new_employer(name: Str) -> TestClient {
+pub fn new_employer(name: Str, rate: Str = "150.50") -> TestClient {
   id = manager()
-    .post("/employers", "\{\"name\":{json.quote(name)},\"nightly_rate\":150.50}")
+    .post("/employers", "\{\"name\":{json.quote(name)},\"nightly_rate\":{rate}}")
     .int_at("id")
   with_token(name, manager().post("/employers/{id}/token", "").text_at("token"))
 }
