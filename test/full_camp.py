@@ -122,7 +122,9 @@ def check_camp():
             call(token, "GET", path)
     call(MANAGER, "GET", "/rooms")
 
-    assert call(acme, "GET", f"/employers/1/bills/{start:%Y-%m}")["nights"] == 0
+    # None of these nights is over, but the second bill has a whole month of them to look through.
+    for day in [start, start + timedelta(31)]:
+        assert call(acme, "GET", f"/employers/1/bills/{day:%Y-%m}")["nights"] == 0
 
 
 def main():
