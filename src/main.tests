@@ -7,6 +7,7 @@ import tasks
 import time { Date }
 import server/scenarios { TestClient }
 import ./employers { Dollars }
+import ./schedule { Rotation, Schedule }
 import ./scenes {
   let_pass, manager, march, new_employer, new_room, new_worker, put_schedule, with_server,
 }
@@ -45,6 +46,10 @@ fn read_nights() -> List<Slept> {
 
 fn Camp.regular(self, worker: Int) -> Int? {
   (@workers.get(worker) else panic("it was added")).regular
+}
+
+fn Camp.has_night(self, worker: Int, day: Int) -> Bool {
+  (@workers.get(worker) else panic("it was added")).days.has(day)
 }
 
 fn Camp.are_too_near(self, room: Int, a: Slept, b: Slept) -> Bool {
@@ -89,8 +94,9 @@ fn Camp.check_state(self) {
   expect manager().get("/collisions").int_at("items.size") == @collisions().size
 }
 
-// `moved` is the worker who was given another regular room, if any was.
-fn Camp.check_change(self, before: [Slept], moved: Int?) {
+// This holds across any number of changes. `moved` is the worker who was given another regular
+// room, if any was.
+fn Camp.check_rooms_are_kept(self, before: [Slept], moved: Int?) {
   expect @nights.filter(night => night.day < @today) == before.filter(night => night.day < @today)
 
   for was in before {
@@ -100,6 +106,13 @@ fn Camp.check_change(self, before: [Slept], moved: Int?) {
       expect now.room is not none and now.room == @regular(now.worker)
     }
   }
+}
+
+// Reads the nights after one change, and checks every rule.
+fn Camp.check_change(edit self, moved: Int? = none) {
+  before = replace(edit @nights, read_nights())
+  @check_state()
+  @check_rooms_are_kept(before, moved)
 
   // A night that was scheduled earlier isn't kept out of its regular room by new ones alone.
   earlier = @nights.filter(night => {
@@ -149,9 +162,15 @@ fn Camp.draw_plan(self, edit rng: random.Rng, worker: Int) -> Plan {
   }
 }
 
+fn Plan.rotation(self) -> Rotation { scenes.rotation(@first, @last, @on, @off) }
+
 fn Camp.send(self, plan: Plan) -> scenarios.Reply {
-  rotation = scenes.rotation(plan.first, plan.last, plan.on, plan.off)
-  put_schedule(@employers[plan.worker % 2], plan.worker, [rotation], plan.extra)
+  put_schedule(@employers[plan.worker % 2], plan.worker, [plan.rotation()], plan.extra)
+}
+
+fn Plan.is_saved(self) -> Bool {
+  saved = json.decode<Schedule>(manager().get("/workers/{@worker}/schedule").body)
+  saved.rotations == [@rotation()] and saved.extra_nights == @extra.map(day => march(day))
 }
 
 fn Camp.note(edit self, plan: Plan) {
@@ -191,7 +210,7 @@ fn Camp.assign(edit self, id: Int, room: Int, allow_collisions: Bool) -> Bool {
 }
 
 fn Camp.make_random_change(edit self, edit rng: random.Rng) {
-  (worker, before) = (1 + rng.below(worker_count), copy @nights)
+  worker = 1 + rng.below(worker_count)
   var is_moved = false
   match rng.below(20) {
     0 => @add_room(1 + rng.below(3))
@@ -216,9 +235,7 @@ fn Camp.make_random_change(edit self, edit rng: random.Rng) {
     }
   }
 
-  @nights = read_nights()
-  @check_state()
-  @check_change(before, if is_moved { worker } else { none })
+  @check_change(if is_moved { worker } else { none })
 }
 
 // Six workers share three rooms. Those with even ids work for the first employer.
@@ -249,21 +266,47 @@ test "every rule holds when changes race each other, fail and are sent again" {
   set_time_limit(5m)
   with_server(() => {
     var rng = random.new(1), camp = new_camp()
+    var earlier = List<Plan>()
     for id in 1..=worker_count {
       plan = camp.draw_plan(edit rng, id)
       expect camp.send(plan).status() == 200
       camp.note(plan)
+      earlier.push(plan)
     }
 
     var plans = List<Plan>()
     for id in 1..=4 { plans.push(camp.draw_plan(edit rng, id)) }
-    _ = simulate(() => tasks.map_index(plans.size, i => camp.send(plans[i])))
-    for plan in plans {
-      expect camp.send(plan).status() == 200
-      camp.note(plan)
+
+    // Rule 3 is only put to the test if these want a room that an unchanged worker has.
+    camp.nights = read_nights()
+    var wanted = copy camp
+    for plan in plans { wanted.note(plan) }
+    expect camp.nights.any(
+      held => held.worker > plans.size and plans.any(plan => {
+        held.room == camp.regular(plan.worker) and wanted.has_night(plan.worker, held.day)
+      })
+    )
+
+    replies = simulate(() => tasks.map_index(plans.size, i => camp.send(plans[i])))
+
+    // A change that got no answer, or an error, may have been saved, but then all of it was. So
+    // whichever schedule a worker has now, the nights have to match it.
+    for i, plan in plans {
+      if replies[i].end is :status(200) { expect plan.is_saved() }
+      if plan.is_saved() { camp.note(plan) } else { expect earlier[i].is_saved() }
     }
 
-    camp.nights = read_nights()
+    before = replace(edit camp.nights, read_nights())
     camp.check_state()
+    camp.check_rooms_are_kept(before, none)
+
+    for plan in plans {
+      was_saved = plan.is_saved()
+      nights = copy camp.nights
+      expect camp.send(plan).status() == 200
+      camp.note(plan)
+      camp.check_change()
+      if was_saved { expect camp.nights == nights }
+    }
   })
 }
