@@ -288,6 +288,7 @@ test "every rule holds when changes race each other, fail and are sent again" {
     )
 
     replies = simulate(() => tasks.map_index(plans.size, i => camp.send(plans[i])))
+    scenes.let_writes_end()
 
     // A change that got no answer, or an error, may have been saved, but then all of it was. So
     // whichever schedule a worker has now, the nights have to match it.

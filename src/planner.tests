@@ -1,6 +1,7 @@
 import keys
 import tasks
-import server/scenarios
+import server/scenarios { Reply, TestClient }
+import server/test_db
 import ./scenes {
   assign, chart, let_pass, manager, new_employer, new_regular, new_room, put_schedule, rotation,
   stretch, with_server,
@@ -108,5 +109,54 @@ test "when several schedules change at once, each room goes to one worker" {
     statuses = tasks.map_index(3, i => put_schedule(acme, workers[i], [stretch(1, 3)]).status())
     expect statuses == [200, 200, 200]
     expect workers.map(worker => chart(worker)).sorted() == ["???", "AAA", "BBB"]
+  })
+}
+
+// ## Failures
+
+// Each of these changes moves other workers too. The charts are Ann's, Bo's, Cy's and Di's after
+// it.
+table Change | charts: Str {
+  reschedule | ".....A AAAABB BBBCCC CC????"
+  reassign   | "CCCCCC AAAAAA BBBBBB ??????"
+  unassign   | "?????? AAAAAA BBBBBB CCCCCC"
+  add_room   | "AAAAAA BBBBBB CCCCCC DDDDDD"
+}
+
+fn Change.send(self, acme: TestClient) -> Reply {
+  match self {
+    :reschedule => put_schedule(acme, 1, [stretch(6, 6)])
+    :reassign => assign(1, 3, allow_collisions: true)
+    :unassign => manager().delete("/workers/1/room")
+    :add_room => manager().post("/rooms", `{"name":"D"}`)
+  }
+}
+
+fn all_charts() -> Text { [1, 2, 3, 4].map(worker => chart(worker)).join(" ") }
+
+fn stored_rows() -> List<List<List<Text?>>> {
+  [
+    test_db.rows("select * from room order by id"),
+    test_db.rows("select * from worker order by id"),
+    test_db.rows("select * from booking order by id"),
+  ]
+}
+
+test "a change that meets a failure is saved whole, or leaves nothing behind" {
+  set_time_limit(5m)
+  change = each(Change.all)
+  with_server(() => {
+    (acme, a, b, _) = (new_employer("Acme"), new_room("A"), new_room("B"), new_room("C"))
+    for (name, room) in [("Ann", a), ("Bo", a), ("Cy", b), ("Di", a)] {
+      _ = put_schedule(acme, new_regular(acme, name, room, []), [stretch(1, 6)])
+    }
+
+    expect all_charts() == "AAAAAA BBBBBB CCCCCC ??????"
+    before = stored_rows()
+
+    reply = simulate(() => change.send(acme))
+    scenes.let_writes_end()
+    is_confirmed = reply.end is :status(200..=299)
+    if is_confirmed or stored_rows() != before { expect all_charts() == change.charts }
   })
 }

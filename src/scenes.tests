@@ -86,6 +86,9 @@ pub fn let_pass(duration: Duration) {
   scenarios.start([])
 }
 
+// A write whose client was cut off still runs, for up to the 30 s that a request may take.
+pub fn let_writes_end() { scenarios.wait(1m) }
+
 pub fn new_room(name: Str, cleaning_nights: Int = 1) -> Int {
   body = json.object().text("name", name).int("cleaning_nights", cleaning_nights).finish()
   manager().post("/rooms", body).int_at("id")
