@@ -1,6 +1,7 @@
 import server/access_test { Customer }
 import server/request_search
 import server/scenarios
+import server/two_worlds
 import ./scenes { manager, new_employer, new_worker, with_server }
 
 with scenarios
@@ -41,4 +42,36 @@ test "each route keeps employers apart" {
 test "no generated request gets a 500" (seed: request_search.Seed) {
   set_time_limit(5m)
   request_search.run(with_server, seed, set_up_employer)
+}
+
+// The access test knows a leak by a name, so it can't judge a reply that has only numbers, such as
+// GET /occupancy. This compares every byte that Acme is sent, with and without Bolt's schedule.
+test "an employer can't tell another's schedule from any count, list, bill or refusal" {
+  set_time_limit(5m)
+  two_worlds.run(with_server, worlds => {
+    (acme, bolt) = (new_employer("Acme"), new_employer("Bolt"))
+    (a, b, _) = (scenes.new_room("A"), scenes.new_room("B"), scenes.new_room("C"))
+    _ = scenes.new_regular(acme, "Ann", a, [scenes.stretch(1, 6)])
+
+    // Who gets a room is meant to show, so Bolt's workers never want the one that Ann has.
+    _ = scenes.new_regular(bolt, "Bo", b, [scenes.stretch(2, 2), scenes.stretch(5, 5)])
+    cy = scenes.new_regular(bolt, "Cy", b, [])
+    di = new_worker(bolt, "Di")
+
+    // Bolt then has past and upcoming nights in a regular room, in a temporary one and in none.
+    _ = worlds.secretly(owner: bolt, outsiders: [acme, scenarios.anonymous()], () => {
+      _ = scenes.put_schedule(bolt, di, [scenes.stretch(1, 7)])
+      scenes.put_schedule(bolt, cy, [scenes.stretch(1, 7)])
+    })
+
+    scenes.let_pass(24h * 3)
+    worlds.also_get([
+      "/occupancy?from=2027-03-01&through=2027-03-08",
+      "/nights?from=2027-03-01&limit=2",
+      "/nights?from=2027-03-01&room_id={b}",
+      "/collisions?worker_id={cy}",
+      "/employers/1/bills/2027-03",
+      "/employers/2/bills/2027-03",
+    ])
+  })
 }

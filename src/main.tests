@@ -94,6 +94,35 @@ fn Camp.check_state(self) {
   expect manager().get("/collisions").int_at("items.size") == @collisions().size
 }
 
+data Counted is Json {
+  occupied_rooms: Int,
+  in_regular_room: Int,
+  in_temporary_room: Int,
+  without_room: Int,
+}
+
+data Occupancy is Json { nights: List<Counted> }
+
+// The manager's counts are of every worker, and an employer's are of its own.
+fn Camp.check_occupancy(self) {
+  for i, client in @employers + [manager()] {
+    seen = @nights.filter(night => i == @employers.size or night.worker % 2 == i)
+    expected = List.filled_by(last_day - @today + 1, ahead => {
+      present = seen.filter(night => night.day == @today + ahead)
+      housed = present.filter(night => night.room is not none)
+      Counted {
+        occupied_rooms: Set.of(housed.map(night => night.room)).size,
+        in_regular_room: housed.count(night => night.room == @regular(night.worker)),
+        in_temporary_room: housed.count(night => night.room != @regular(night.worker)),
+        without_room: present.size - housed.size,
+      }
+    })
+
+    expect json.decode<Occupancy>(client.get("/occupancy?through={march(last_day)}").body).nights
+      == expected
+  }
+}
+
 // This holds across any number of changes. `moved` is the worker who was given another regular
 // room, if any was.
 fn Camp.check_rooms_are_kept(self, before: [Slept], moved: Int?) {
@@ -257,7 +286,11 @@ test "every rule holds after each change, and the bills match the nights" (seed:
   set_time_limit(5m)
   with_server(() => {
     var rng = random.new(seed), camp = new_camp()
-    for _ in 0..40 { camp.make_random_change(edit rng) }
+    for step in 1..=40 {
+      camp.make_random_change(edit rng)
+      if step % 10 == 0 { camp.check_occupancy() }
+    }
+
     camp.check_bills()
   })
 }
