@@ -31,3 +31,13 @@ test "a collision is in the reply to the change, and is listed until its night h
     expect manager().get("/collisions").text_at("items.0.night") == "2027-03-03"
   })
 }
+
+test "a collision names whoever is within the room's cleaning nights, on either side" {
+  with_server(() => {
+    (acme, room) = (new_employer("Acme"), new_room("A", cleaning_nights: 2))
+    for day in [1, 6] { _ = new_regular(acme, "Keeper", room, [stretch(day, day)]) }
+
+    changed = put_schedule(acme, new_regular(acme, "Cy", room, []), [stretch(3, 4)])
+    expect [0, 1].map(i => changed.json_at("collisions.{i}.kept_by")) == ["[1]", "[2]"]
+  })
+}

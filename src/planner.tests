@@ -102,6 +102,20 @@ test "in a full camp, a new or a freed room goes to whoever has waited longest" 
   })
 }
 
+test "a worker who is waiting gets a freed room before the changed worker is lent it again" {
+  with_server(() => {
+    (acme, room, _) = (new_employer("Acme"), new_room("A"), new_room("B"))
+    _ = new_regular(acme, "Ann", room, [stretch(1, 3)])
+    (bo, cy) = (new_regular(acme, "Bo", room, []), new_regular(acme, "Cy", room, []))
+    _ = put_schedule(acme, bo, [stretch(1, 1)])
+    _ = put_schedule(acme, cy, [stretch(2, 2)])
+    expect (chart(bo), chart(cy)) == ("B", ".?")
+
+    _ = put_schedule(acme, bo, [stretch(3, 3)])
+    expect (chart(bo), chart(cy)) == ("..?", ".B")
+  })
+}
+
 test "when several schedules change at once, each room goes to one worker" {
   with_server(() => {
     (acme, room, _) = (new_employer("Acme"), new_room("A"), new_room("B"))

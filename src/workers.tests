@@ -91,3 +91,15 @@ test "a night can be changed until midnight at the camp, and never after" {
     expect booked_days() == [1]
   })
 }
+
+test "an extra night that has passed may be sent again, but no other may be added" {
+  with_server(() => {
+    acme = new_employer("Acme")
+    ann = new_worker(acme, "Ann")
+    _ = put_schedule(acme, ann, [], [1])
+    let_pass(48h)
+    expect put_schedule(acme, ann, [], [1, 4]).status() == 200
+    expect put_schedule(acme, ann, [], [1, 2, 4]).contains("extra_night_is_past")
+    expect booked_days() == [1, 4]
+  })
+}
