@@ -115,6 +115,12 @@ def check_camp():
     moved = call(MANAGER, "PUT", "/workers/3/room", {"room_id": 50, "allow_collisions": True})
     assert len(moved["collisions"]) == 731
 
+    # The database checks each night that's dropped against the new schedule, here the largest allowed.
+    days = [str(start + timedelta(day)) for day in range(100)]
+    rotations = [{"first_night": day, "last_night": day, "nights_on": 1, "nights_off": 0} for day in days]
+    call(acme, "PUT", "/workers/1/schedule", {"rotations": rotations, "extra_nights": days * 10})
+    assert [item["night"] for item in call(acme, "GET", "/nights?worker_id=1")["items"]] == days
+
     for token in [MANAGER, acme]:
         counted = call(token, "GET", f"/occupancy?from={start}&through={start + timedelta(999)}")
         assert len(counted["nights"]) == 1000
