@@ -24,7 +24,8 @@
 - A displaced worker is moved back as soon as the regular room is free, even for tonight, and before the changed worker's new nights are booked.
 - When several workers are waiting for a room, the night that was booked first is tried first. Changing a worker's regular room books all of their upcoming nights again, behind everyone else's.
 - A temporary room is last night's room if that's still free, or else the one that's free the longest, or else the one that was added first. It may be anyone's regular room.
-- Workers of different employers may share a room. An employer sees its workers' rooms, but not who else uses them.
+- Workers of different employers may share a room. An employer sees its workers' rooms, but not who else uses them. It can still tell from a collision that a room is taken, and from the gaps in its workers' ids how many others have been added.
 - Only an employer changes its workers' schedules. The manager can't.
-- Rooms, employers and workers are never renamed or deleted. A worker who leaves is given an empty schedule.
+- A change that gets no answer, or a 5xx, may still be saved, but never in part.
+- Rooms, employers and workers are never renamed or deleted, and a room's cleaning nights can't be changed. A worker who leaves is given an empty schedule.
 - An employer may have 20,000 workers. A schedule may have 100 rotations and 1,000 extra nights, and a rotation up to 365 nights on and 365 off. Names have up to 100 characters, and a nightly rate is at most $10,000.
