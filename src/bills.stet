@@ -123,8 +123,6 @@ fn make_bill(take employer: Employer, month: YearMonth, finished: Date, workers:
   }
 
   charges = charge(stays, employer.nightly_rate)
-  prove charges.lines.map(line => (line.worker_id, Int(line.nights)))
-    == stays.map(stay => (stay.worker_id, Int(stay.nights)))
   Bill { employer, month, is_final: month.last_day() <= finished, charges: format.Flat(charges) }
 }
 

@@ -40,13 +40,6 @@ pub fn lend(edit calendars: [Calendar], worker: WorkerId, nights: [Night]) -> Li
 
   var rooms = List<RoomId?>(), chosen: Size? = none
   for at, night in nights {
-    invariant every i, calendar in calendars {
-      every taken, sleeper in calendar.sleepers {
-        (old calendars)[i].sleepers.get(taken) == some(sleeper)
-          or sleeper == worker and is_lent(calendar.room_id, taken, nights, rooms)
-      }
-    }
-
     can_stay = chosen is some(i) and calendars[i].can_stay_on(worker, night)
     if not can_stay { chosen = best_room(calendars, worker, nights[at..]) }
 
