@@ -78,6 +78,40 @@ test "workers go back to their regular rooms as those come free, one after anoth
   })
 }
 
+test "workers who have been lent each other's rooms go back together" {
+  with_server(() => {
+    (acme, a, b) = (new_employer("Acme"), new_room("A"), new_room("B"))
+    ann = new_regular(acme, "Ann", a, [stretch(1, 1)])
+    workers =
+      [("Bo", a), ("Cy", b), ("Di", a)].map(((name, room)) => { new_regular(acme, name, room, []) })
+
+    for i, nights in [stretch(2, 2), stretch(3, 4), stretch(4, 4)] {
+      _ = put_schedule(acme, workers[i], [nights])
+    }
+
+    expect workers.map(worker => chart(worker)) == [".B", "..AB", "...?"]
+
+    // Without Ann, everyone fits their regular room.
+    _ = put_schedule(acme, ann, [])
+    expect workers.map(worker => chart(worker)) == [".A", "..BB", "...A"]
+  })
+}
+
+test "two workers can trade rooms on the same night" {
+  with_server(() => {
+    (acme, a, b) = (new_employer("Acme"), new_room("A"), new_room("B"))
+    ann = new_regular(acme, "Ann", a, [stretch(1, 1)])
+    (bo, cy) = (new_regular(acme, "Bo", a, []), new_regular(acme, "Cy", b, []))
+    _ = put_schedule(acme, bo, [stretch(2, 2)])
+    _ = put_schedule(acme, cy, [stretch(3, 3)])
+    _ = put_schedule(acme, bo, [stretch(2, 3)])
+    expect (chart(bo), chart(cy)) == (".BB", "..A")
+
+    _ = put_schedule(acme, ann, [])
+    expect (chart(bo), chart(cy)) == (".AA", "..B")
+  })
+}
+
 test "a displaced worker gets the room back before the changed worker's new nights are booked" {
   with_server(() => {
     (acme, room) = (new_employer("Acme"), new_room("A"))
