@@ -112,6 +112,25 @@ test "two workers can trade rooms on the same night" {
   })
 }
 
+test "a regular room goes to the night that was booked first, even if a guest has to leave for it" {
+  names = each(["A", "B"], ["B", "A"])
+  with_server(() => {
+    (acme, ids) = (new_employer("Acme"), Map.of_pairs(names.map(name => (name, new_room(name)))))
+    wanted: List<(Str, List<Int>)> = [("A", [5]), ("A", [2, 5]), ("A", [2]), ("B", [3]), ("B", [4])]
+    workers = wanted.map(((room, days)) => {
+      worker = new_regular(acme, "Worker", ids.get(room) else panic("it was added"), [])
+      _ = put_schedule(acme, worker, [], days)
+      worker
+    })
+
+    expect workers.map(worker => chart(worker)) == ["....A", ".A..B", ".B", "..?", "...?"]
+
+    // This frees both rooms, and only one of the last two workers can have B.
+    _ = put_schedule(acme, workers[1], [])
+    expect workers.map(worker => chart(worker)) == ["....A", "", ".A", "..B", "...?"]
+  })
+}
+
 test "a displaced worker gets the room back before the changed worker's new nights are booked" {
   with_server(() => {
     (acme, room) = (new_employer("Acme"), new_room("A"))
