@@ -72,6 +72,21 @@ fn Camp.fits(self, worker: Int, room: Int) -> Bool {
   })
 }
 
+// Puts `nights[first]` in its regular room, and does the same for any guest who's then in the way.
+// Returns none if that would put someone out of their own room, or change the past.
+fn Camp.send_back(self, nights: [Slept], first: Size) -> List<Slept>? {
+  var after = copy nights, moved = List<Slept>(), at = first
+  loop {
+    regular = @regular(after[at].worker)
+    if after[at].day < @today or after[at].room == regular { return none }
+    after[at].room = regular
+    moved.push(after[at])
+    at = after.find_where(other => moved.any(night => {
+      night.room is some(room) and other.room == room and @are_too_near(room, night, other)
+    })) else return after
+  }
+}
+
 // ## The rules
 
 fn Camp.check_state(self) {
@@ -90,6 +105,9 @@ fn Camp.check_state(self) {
       expect @cleaning.keys().all(room => @is_blocked(room, night))
     }
   }
+
+  // No workers are kept out of their regular rooms only by one another.
+  for at in 0..@nights.size { expect @send_back(@nights, at) is none }
 
   expect manager().get("/collisions").int_at("items.size") == @collisions().size
 }
@@ -267,14 +285,14 @@ fn Camp.make_random_change(edit self, edit rng: random.Rng) {
   @check_change(if is_moved { worker } else { none })
 }
 
-// Six workers share three rooms. Those with even ids work for the first employer.
-fn new_camp() -> Camp {
+// The workers share three rooms. Those with even ids work for the first employer.
+fn new_camp(workers: Int = worker_count) -> Camp {
   var camp = Camp {
     employers: [new_employer("Acme", "{rates[0]}"), new_employer("Bolt", "{rates[1]}")],
   }
 
   for cleaning_nights in [1, 1, 2] { camp.add_room(cleaning_nights) }
-  for id in 1..=worker_count {
+  for id in 1..=workers {
     expect scenes.new_regular(camp.employers[id % 2], "Worker {id}", 1 + id % 3, []) == id
     camp.workers[id] = ModelWorker { regular: 1 + id % 3 }
   }
@@ -294,6 +312,57 @@ test "every rule holds after each change, and the bills match the nights" (seed:
     camp.check_bills()
   })
 }
+
+// ## A tangled camp
+// With nine workers and scattered nights, many are guests in a room whose regular is a guest too.
+
+fn Slept.is_same_night(self, other: Slept) -> Bool { (@worker, @day) == (other.worker, other.day) }
+
+fn Camp.give_nights(edit self, worker: Int, days: [Int]) {
+  expect put_schedule(@employers[worker % 2], worker, [], days).status() == 200
+  @workers[worker] = ModelWorker { days: Set.of(days), regular: @regular(worker) }
+  @check_change()
+}
+
+test "workers go back in the order that they were booked, and all do once they fit" (seed: u64) {
+  set_time_limit(5m)
+  with_server(() => {
+    var rng = random.new(seed), camp = new_camp(9)
+    var in_order = List<Slept>()  // The nights, as they were booked.
+    for _ in 0..60 {
+      var days = List<Int>()
+      for _ in 0..rng.below(9) { days.push(1 + rng.below(14)) }
+      worker = 1 + rng.below(9)
+      camp.give_nights(worker, days)
+
+      in_order.retain(night => night.worker != worker or days.has(night.day))
+      for at in 0..in_order.size { in_order = camp.send_back(in_order, at) else continue }
+      for edit night in in_order {
+        now = camp.nights.first_where(other => other.is_same_night(night)) else panic("it was kept")
+        regular = camp.regular(night.worker)
+        expect (now.room == regular) == (night.room == regular)
+        night = now
+      }
+
+      in_order += camp.nights.filter(night => not in_order.has(night))
+    }
+
+    // Each worker gives up the nights that clash with a roommate's, so every pairing fits.
+    for worker in 1..=9 {
+      room = camp.regular(worker) else panic("they all have one")
+      roommates = camp.nights.filter(night => camp.regular(night.worker) == room)
+      kept = roommates.filter(night => {
+        night.worker == worker and not roommates.any(other => camp.are_too_near(room, night, other))
+      })
+
+      camp.give_nights(worker, kept.map(night => night.day))
+    }
+
+    expect camp.collisions() == []
+  })
+}
+
+// ## Races
 
 test "every rule holds when changes race each other, fail and are sent again" {
   set_time_limit(5m)
