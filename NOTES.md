@@ -10,7 +10,7 @@
 1. No room holds two workers on one night.
 2. A room stands empty for its cleaning nights between two different workers.
 3. Nobody loses a room because someone else's schedule changed.
-4. A worker who has a regular room sleeps there whenever it's free, and goes without a room only when none is free.
+4. A worker who has a regular room sleeps there whenever it's free, or would be if the guests in the way went back to theirs. They go without a room only when none is free.
 5. An employer is billed once for each night that one of its workers had a room, and for nothing else. Past nights never change.
 6. An employer never sees or changes another's workers or bills.
 
@@ -21,7 +21,7 @@
 - A worker with no regular room has no room at all, isn't billed, and has no collisions. `GET /occupancy` counts them in `without_room`.
 - Only the nights that collide are moved, so a worker may change rooms during a stretch.
 - A guest keeps a temporary room even against that room's own regular, if the regular's schedule changes later.
-- A displaced worker is moved back as soon as the regular room is free, even for tonight, and before the changed worker's new nights are booked.
+- A displaced worker is moved back as soon as the regular room is free, even for tonight, and before the changed worker's new nights are booked. Workers who have been lent each other's rooms go back together.
 - When several workers are waiting for a room, the night that was booked first is tried first. Changing a worker's regular room books all of their upcoming nights again, behind everyone else's.
 - A temporary room is last night's room if that's still free, or else the one that's free the longest, or else the one that was added first. It may be anyone's regular room.
 - Workers of different employers may share a room. An employer sees its workers' rooms, but not who else uses them. It can still tell from a collision that a room is taken, and from the gaps in its workers' ids how many others have been added.

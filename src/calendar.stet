@@ -1,4 +1,5 @@
-// Who sleeps in one room, night by night. Every decision to give out a room is made by `book`.
+// Who sleeps in one room, night by night. Every decision to give out a room is made from one of
+// these.
 import ./schedule { Night }
 
 pub type RoomId = Int
@@ -48,6 +49,27 @@ pub fn Calendar.is_free_for(self, worker: WorkerId, night: Night) -> Bool {
   }
 
   true
+}
+
+// Those who keep the worker from having the room on this night, with each night that does so.
+pub fn Calendar.in_the_way(self, worker: WorkerId, night: Night) -> List<(WorkerId, Night)> {
+  claim every other: WorkerId {
+    every taken: Night {
+      result.has((other, taken))
+        == (other != worker
+          and @sleepers.get(taken) == some(other)
+          and night - @cleaning_nights <= taken <= night + @cleaning_nights)
+    }
+  }
+
+  var found = List<(WorkerId, Night)>()
+  for day in night - @cleaning_nights..night + @cleaning_nights + 1 {
+    if Night.of(day) is some(near) and @sleepers.get(near) is some(sleeper) and sleeper != worker {
+      found.push((sleeper, near))
+    }
+  }
+
+  found
 }
 
 // Whether the worker has the room the night before, and could have it on this one too.

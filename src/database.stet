@@ -145,5 +145,18 @@ pub Migrations is db.Schema {
       "room",
       "new.cleaning_nights = old.cleaning_nights",
     ),
+    // Two workers may trade rooms in one statement, so this is now checked when a statement ends,
+    // and not after each row.
+    db.step(
+      "index_sleepers",
+      "create unique index concurrently if not exists sleeper on booking (room_id, night)",
+    ),
+    db.step(
+      "let_workers_trade_rooms",
+      """
+        alter table booking drop constraint one_worker_a_night,
+          add constraint one_worker_a_night unique using index sleeper deferrable
+        """,
+    ).ignorable(),
   ]
 }

@@ -1,5 +1,5 @@
-// Every change to bookings is made here. calendar.stet decides who may have a room, and this loads
-// the calendars and saves what was decided.
+// Every change to bookings is made here. calendar.stet, lending.stet and returning.stet decide who
+// has a room, and this loads the calendars and saves what was decided.
 import sql { Row }
 import time { Date }
 import server/db { Tx }
@@ -7,6 +7,7 @@ import server/http
 import ./access { Bookings, Room, Turn }
 import ./calendar { Calendar, RoomId, WorkerId }
 import ./lending
+import ./returning { Displaced }
 import ./schedule { Night }
 
 // For the routes that call this module. A search for temporary rooms may load two years of every
@@ -84,38 +85,30 @@ fn book_temporary_rooms(edit tx: Tx, turn: Turn, worker: Subject, nights: [Night
 // These are taken in the order that they were booked. Each change leaves none that could be mended,
 // so only a room that has just been freed can help.
 
-// Moves workers back to their regular rooms, wherever those are now free. That can free a temporary
-// room for its own regulars in turn. Returns every room in which a night was freed.
+// Moves workers back to their regular rooms, wherever those are now free or would be once the
+// guests there went back too. Returns every room in which a night was freed.
 fn bring_back_regulars(edit tx: Tx, turn: Turn, freed: [RoomId]) -> List<RoomId> {
-  var vacated = copy freed, pending = copy freed
-  while pending.pop() is some(room_id) {
-    displaced = load_collisions(edit tx, turn, "regular_room_id = {room_id}")
-    if displaced.is_empty() { continue }
+  if freed.is_empty() { return [] }
+  displaced = load_candidates(edit tx, turn, freed)
+  if displaced.is_empty() { return copy freed }
 
-    var calendar = load_calendar(edit tx, turn, room_id, displaced.map(booking => booking.night))
-    var returning = List<Int>()
-    for booking in displaced {
-      if not calendar.book(booking.worker_id, booking.night) { continue }
-      returning.push(booking.id)
-      if booking.room_id is some(temporary) {
-        pending.push_unique(temporary)
-        vacated.push_unique(temporary)
-      }
-    }
-
-    move_bookings(edit tx, turn, returning, room_id)
-  }
-
-  vacated
+  rooms = load_rooms(edit tx, Set.of(displaced.map(booking => booking.regular_room_id)).keys())
+  calendars = load_calendars(edit tx, turn, rooms, displaced.map(booking => booking.night))
+  chosen = returning.choose(calendars, displaced)
+  tx.execute("""
+    update {access.bookings_for_planner(turn)} set room_id = regular_room_id
+    where id = any({chosen.map(booking => booking.id)})
+    """)
+  Set.of(freed + chosen.filter_map(booking => booking.room_id)).keys()
 }
 
 // Lends these rooms for any collisions that have no room yet.
 pub fn offer_to_waiting(edit tx: Tx, turn: Turn, room_ids: [RoomId]) {
   if room_ids.is_empty() { return }
-  waiting = load_collisions(edit tx, turn, "room_id is null")
+  waiting = load_waiting(edit tx, turn)
   if waiting.is_empty() { return }
 
-  rooms = tx.all<Room>("select * from {access.rooms()} where id = any({room_ids}) order by id")
+  rooms = load_rooms(edit tx, room_ids)
   var calendars = load_calendars(edit tx, turn, rooms, waiting.map(booking => booking.night))
   var moves = Map<RoomId, List<Int>>()
   for bookings in waiting.chunks_by(booking => booking.worker_id) {
@@ -144,16 +137,55 @@ fn upcoming_bookings(turn: Turn, worker: Subject) -> sql.Writable<Bookings, sql.
 // Deletes the bookings, and returns the rooms that they had.
 fn release(edit tx: Tx, bookings: sql.Writable<Bookings, sql.Everyone>) -> List<RoomId> {
   rooms = tx.execute_all<RoomId?>("delete from {bookings} returning room_id")
-  Set.of(rooms.filter_map(room => room)).keys().sorted()
+  Set.of(rooms.filter_map(room => room)).keys()
 }
 
-data Displaced is Row { id: Int, worker_id: WorkerId, night: Night, room_id: RoomId? }
+fn load_rooms(edit tx: Tx, ids: [RoomId]) -> List<Room> {
+  tx.all<Room>("select * from {access.rooms()} where id = any({ids}) order by id")
+}
 
-fn load_collisions(edit tx: Tx, turn: Turn, which: sql.Fragment<Displaced>) -> List<Displaced> {
+// The collisions that have no room.
+fn load_waiting(edit tx: Tx, turn: Turn) -> List<Displaced> {
   tx.all<Displaced>("""
-    select id, worker_id, {night_number} as night, room_id from {access.bookings_for_planner(turn)}
-    where room_id is distinct from regular_room_id and night >= {turn.tonight} and {which}
+    select id, worker_id, {night_number} as night, regular_room_id, room_id
+    from {access.bookings_for_planner(turn)}
+    where room_id is distinct from regular_room_id and night >= {turn.tonight}
+      and room_id is null and regular_room_id is not null
     order by id
+    """)
+}
+
+// The collisions that might be mended now that these rooms have a night free. They're those of the
+// rooms' regulars, then those that their temporary rooms hold up, and so on. Only a guest can make
+// way, so it leaves out any that's blocked by another of the room's regulars.
+fn load_candidates(edit tx: Tx, turn: Turn, freed: [RoomId]) -> List<Displaced> {
+  bookings = access.bookings_for_planner(turn)
+
+  // Postgres misjudges this statement. Left alone, it spends a second compiling it, and then joins
+  // whole tables. The `count` and the `offset` make it look up each booking's neighbors instead.
+  tx.execute("set local jit = off")
+  tx.all<Displaced>("""
+    with recursive hopeful as not materialized (
+      select booking.* from {bookings} join {access.rooms()} on room.id = booking.regular_room_id
+      where booking.room_id is distinct from booking.regular_room_id
+        and booking.night >= {turn.tonight}
+        and 0 = (
+          select count(*) filter (where other.room_id = other.regular_room_id) from {bookings} other
+          where other.room_id = room.id and other.worker_id <> booking.worker_id
+            and other.night between booking.night - room.cleaning_nights
+              and booking.night + room.cleaning_nights)),
+    candidate as (
+      select * from hopeful where regular_room_id = any({freed})
+      union
+      select held_up.* from candidate guest join {access.rooms()} lent on lent.id = guest.room_id,
+        lateral (
+          select * from hopeful
+          where hopeful.regular_room_id = lent.id
+            and hopeful.night between guest.night - lent.cleaning_nights
+              and guest.night + lent.cleaning_nights
+          offset 0) held_up)
+    select id, worker_id, {night_number} as night, regular_room_id, room_id
+    from candidate where regular_room_id is not null order by id
     """)
 }
 

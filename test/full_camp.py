@@ -132,6 +132,23 @@ def check_camp():
     for day in [start, start + timedelta(31)]:
         assert call(acme, "GET", f"/employers/1/bills/{day:%Y-%m}")["nights"] == 0
 
+    check_ring(acme, start)
+
+
+def check_ring(acme, start):
+    """Ten workers each have the next one's room on every night, until the first drops a night."""
+    sql(f"""
+        insert into room (id, name, cleaning_nights) select 100000 + n, 'Ring ' || n, 1 from generate_series(1, 10) n;
+        insert into worker (id, employer_id, name, regular_room_id)
+          select 100000 + n, 1, 'Ring ' || n, 100000 + n from generate_series(1, 10) n;
+        insert into booking (employer_id, worker_id, night, regular_room_id, room_id)
+          select 1, 100000 + n, date '{start}' + day, 100000 + n, 100001 + n % 10
+          from generate_series(1, 10) n, generate_series(0, 730) day order by n, day""")
+    shorter = {"first_night": str(start), "last_night": str(start + timedelta(729)), "nights_on": 1, "nights_off": 0}
+    call(acme, "PUT", "/workers/100001/schedule", {"rotations": [shorter], "extra_nights": []})
+    for worker in range(100001, 100011):
+        assert call(acme, "GET", f"/collisions?worker_id={worker}")["items"] == []
+
 
 def main():
     if not shutil.which("psql"):
