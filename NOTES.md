@@ -2,9 +2,13 @@
 
 ## Open questions about the spec
 - **How long is the cleaning gap?** The spec gives no length. Here it's whole empty nights, from 1 to 7, chosen for each room when it's added, and 1 by default. So a room can't be turned over in one day. Fourteen days on site is 13 nights, and two such crews pair as 13 nights on and 15 off. Two crews who each sleep 14 nights of 28 can't share.
-- **What's an occupied night?** Nobody checks in, so it's a night that has passed, for which the worker was scheduled and had a room. A no-show is billed unless the employer takes the night off the schedule before midnight that night.
+- **What's an occupied night?** Nobody checks in, so it's a night that has passed, for which the worker was scheduled and had a room. A no-show is billed unless the employer takes the night off the schedule before midnight that night. So an employer can also drop tonight at 23:59, with its worker already in bed. It pays nothing, and on a stay's first night the room can go straight to someone else. The alternative is to close each night earlier, such as at noon.
 - **What does a night cost?** The spec gives no prices. Each employer has one nightly rate, which is set when it's added and can't be changed.
-- **What if the camp is full?** The schedule is still saved, since the worker is coming either way. The night is listed as a collision with no room, isn't billed, and gets the first room that comes free.
+- **What if the camp is full?** The schedule is still saved, since the worker is coming either way. The night is listed as a collision with no room, isn't billed, and gets the first room that comes free. A later change may still take a free night beside it, which can keep the waiting worker out for good.
+- **Can a room that was added by mistake be withdrawn?** Not yet, and it's lent at once like any other. Names are compared exactly, so "A101", "a101" and "A101 " are three rooms, and one real room that's entered twice can get two workers. The alternative is to refuse names that look alike, and to let the manager close a room.
+- **Is renewing a rotation a change?** Here it is. Once a regular's schedule has ended, their room may be lent, even when another stands empty, and the guest keeps it if the same rotation is then extended. The alternative is to lend rooms that have no regular first.
+- **May an employer learn when a roommate is in camp?** It can now, without the name: it gives its own worker every night, and reads the collisions. Hiding that would mean pairing only workers of one employer.
+- **How large is the camp?** Changes take turns, and one that searches for temporary rooms reads every room. With 20,000 workers and no spare room, that took 2 to 12 s. Of 40 sent at once, 24 got a 503 after 30 s, and a read waited up to 12 s. A camp of that size needs a faster search, or a way to change a whole crew at once.
 
 ## Rules that must always hold
 1. No room holds two workers on one night.
