@@ -4,7 +4,7 @@ import server/scenarios { Reply, TestClient }
 import server/test_db
 import ./scenes {
   assign, chart, let_pass, manager, new_employer, new_regular, new_room, put_schedule, rotation,
-  stretch, with_server,
+  stretch, wait_for_time, with_server,
 }
 
 with scenarios
@@ -176,6 +176,118 @@ test "when several schedules change at once, each room goes to one worker" {
     statuses = tasks.map_index(3, i => put_schedule(acme, workers[i], [stretch(1, 3)]).status())
     expect statuses == [200, 200, 200]
     expect workers.map(worker => chart(worker)).sorted() == ["???", "AAA", "BBB"]
+  })
+}
+
+// ## Closed nights
+
+// The nights and the total of Acme's bill, once the first night is over.
+fn first_bill() -> (Int, Text) {
+  wait_for_time(2, "06:00")
+  bill = manager().get("/employers/1/bills/2027-03")
+  (bill.int_at("nights"), bill.json_at("total"))
+}
+
+test "tonight can be dropped for nothing until 18:00" {
+  with_server(() => {
+    acme = new_employer("Acme", "185.00")
+    ann = new_regular(acme, "Ann", new_room("A"), [stretch(1, 3)])
+    wait_for_time(1, "17:59")
+    expect put_schedule(acme, ann, []).status() == 200
+    expect chart(ann) == ""
+    expect first_bill() == (0, "0.00")
+  })
+}
+
+test "from 18:00, tonight is kept and billed once, however often it's dropped" {
+  with_server(() => {
+    acme = new_employer("Acme", "185.00")
+    ann = new_regular(acme, "Ann", new_room("A"), [stretch(1, 3)])
+    wait_for_time(1, "18:00")
+    expect put_schedule(acme, ann, []).status() == 200
+    expect acme.get("/workers/{ann}/schedule").body == `{"rotations":[],"extra_nights":[]}`
+    expect chart(ann) == "A"
+
+    wait_for_time(1, "19:00")
+    expect put_schedule(acme, ann, [], [1]).status() == 200
+    wait_for_time(1, "20:00")
+    expect put_schedule(acme, ann, []).status() == 200
+    expect chart(ann) == "A"
+    expect first_bill() == (1, "185.00")
+  })
+}
+
+test "a closed night keeps its room and its cleaning gap, but a night with no room can be dropped" {
+  with_server(() => {
+    (acme, room) = (new_employer("Acme", "185.00"), new_room("A"))
+    (ann, bo) = (new_regular(acme, "Ann", room, [stretch(1, 1)]), new_regular(acme, "Bo", room, []))
+    _ = put_schedule(acme, bo, [stretch(1, 3)])
+    expect chart(bo) == "??A"
+
+    wait_for_time(1, "23:59")
+    expect put_schedule(acme, ann, []).status() == 200
+    expect (chart(ann), chart(bo)) == ("A", "??A")
+    expect put_schedule(acme, bo, []).status() == 200
+    expect (chart(ann), chart(bo)) == ("A", "")
+    expect first_bill() == (1, "185.00")
+  })
+}
+
+test "a guest isn't moved on a closed night, which is a collision until midnight" {
+  with_server(() => {
+    (acme, a, _) = (new_employer("Acme"), new_room("A"), new_room("B"))
+    (ann, bo) = (new_regular(acme, "Ann", a, [stretch(2, 2)]), new_regular(acme, "Bo", a, []))
+    _ = put_schedule(acme, bo, [stretch(1, 2)])
+    expect chart(bo) == "BB"
+
+    wait_for_time(1, "23:00")
+    expect put_schedule(acme, ann, []).status() == 200
+    expect chart(bo) == "BA"
+    expect manager().get("/collisions").json_at("items")
+      == `[{"night":"2027-03-01","worker_id":2,"worker":"Bo",`
+        + `"regular_room_id":1,"regular_room":"A","temporary_room_id":2,"temporary_room":"B","kept_by":[]}]`
+
+    wait_for_time(2, "00:00")
+    expect manager().get("/collisions").int_at("items.size") == 0
+  })
+}
+
+test "changing a regular room, or taking it away, leaves a closed night as it is" {
+  with_server(() => {
+    (acme, a, b) = (new_employer("Acme"), new_room("A"), new_room("B"))
+    ann = new_regular(acme, "Ann", a, [stretch(1, 1), stretch(3, 3)])
+    _ = new_regular(acme, "Bo", b, [stretch(1, 1)])
+    wait_for_time(1, "17:00")
+    expect assign(ann, b).status() == 409
+
+    wait_for_time(1, "20:00")
+    expect assign(ann, b).status() == 200
+    expect chart(ann) == "A.B"
+    expect manager().get("/collisions").int_at("items.size") == 0
+
+    expect manager().delete("/workers/{ann}/room").status() == 204
+    expect chart(ann) == "A.?"
+    expect acme.get("/nights?worker_id={ann}").int_at("items.0.regular_room_id") == a
+    expect acme.get("/occupancy").int_at("nights.0.in_regular_room") == 2
+  })
+}
+
+test "a late arrival's night closes as soon as it has a room" {
+  with_server(() => {
+    (acme, room) = (new_employer("Acme", "185.00"), new_room("A"))
+    (ann, bo) = (new_regular(acme, "Ann", room, []), new_regular(acme, "Bo", room, []))
+    wait_for_time(1, "21:00")
+    for worker in [ann, bo] { _ = put_schedule(acme, worker, [], [1]) }
+    expect (chart(ann), chart(bo)) == ("A", "?")
+
+    wait_for_time(1, "21:30")
+    _ = new_room("B")
+    expect chart(bo) == "B"
+
+    wait_for_time(1, "22:00")
+    for worker in [ann, bo] { expect put_schedule(acme, worker, []).status() == 200 }
+    expect (chart(ann), chart(bo)) == ("A", "B")
+    expect first_bill() == (2, "370.00")
   })
 }
 

@@ -86,6 +86,12 @@ pub fn let_pass(duration: Duration) {
   scenarios.start([])
 }
 
+// Waits for this time at the camp, on a day before its clocks go forward on 14 March.
+pub fn wait_for_time(day: Int, time_of_day: Str) {
+  moment = time.parse("{march(day)}T{time_of_day}:00-07:00") else panic("that's a time")
+  let_pass(moment - Moment.from_ms(scenarios.checkpoint().at))
+}
+
 // A write whose client was cut off still runs, for up to the 30 s that a request may take.
 pub fn let_writes_end() { scenarios.wait(1m) }
 
