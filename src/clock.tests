@@ -1,7 +1,11 @@
-// The camp's time zone is written in clock.stet and in three of the database's rules. These tests
-// hold all four to the same moments, which are worked out by hand, in UTC.
+// The camp's time zone is written in clock.stet and in five of the database's rules. These tests
+// hold them all to the same moments, which are worked out by hand, in UTC.
 import keys
+import tasks
+import server/db
 import server/scenarios { TestClient }
+import server/test_db
+import ./access
 import ./scenes {
   is_refused_by, let_pass, manager, march, new_employer, new_regular, new_room, new_worker,
   put_schedule, run_sql, with_server,
@@ -11,14 +15,14 @@ with scenarios
 with Keys, keys.KeyChecks = scenes.server_keys()
 
 // In 2027, Alberta's clocks go forward on 14 March and back on 7 November, at 02:00.
-table Boundary | night: Str   | midnight: Str          | morning: Str {
-  winter       | "2027-03-02" | "2027-03-03T07:00:00Z" | "2027-03-03T13:00:00Z"
-  short_night  | "2027-03-13" | "2027-03-14T07:00:00Z" | "2027-03-14T12:00:00Z"
-  after_short  | "2027-03-14" | "2027-03-15T06:00:00Z" | "2027-03-15T12:00:00Z"
-  end_of_june  | "2027-06-30" | "2027-07-01T06:00:00Z" | "2027-07-01T12:00:00Z"
-  long_night   | "2027-11-06" | "2027-11-07T06:00:00Z" | "2027-11-07T13:00:00Z"
-  after_long   | "2027-11-07" | "2027-11-08T07:00:00Z" | "2027-11-08T13:00:00Z"
-  end_of_year  | "2027-12-31" | "2028-01-01T07:00:00Z" | "2028-01-01T13:00:00Z"
+table Boundary | night: Str   | evening: Str           | midnight: Str          | morning: Str {
+  winter       | "2027-03-02" | "2027-03-03T01:00:00Z" | "2027-03-03T07:00:00Z" | "2027-03-03T13:00:00Z"
+  short_night  | "2027-03-13" | "2027-03-14T01:00:00Z" | "2027-03-14T07:00:00Z" | "2027-03-14T12:00:00Z"
+  after_short  | "2027-03-14" | "2027-03-15T00:00:00Z" | "2027-03-15T06:00:00Z" | "2027-03-15T12:00:00Z"
+  end_of_june  | "2027-06-30" | "2027-07-01T00:00:00Z" | "2027-07-01T06:00:00Z" | "2027-07-01T12:00:00Z"
+  long_night   | "2027-11-06" | "2027-11-07T00:00:00Z" | "2027-11-07T06:00:00Z" | "2027-11-07T13:00:00Z"
+  after_long   | "2027-11-07" | "2027-11-08T01:00:00Z" | "2027-11-08T07:00:00Z" | "2027-11-08T13:00:00Z"
+  end_of_year  | "2027-12-31" | "2028-01-01T01:00:00Z" | "2028-01-01T07:00:00Z" | "2028-01-01T13:00:00Z"
 }
 
 fn Boundary.date(self) -> Date { scenes.date(@night) }
@@ -35,11 +39,82 @@ fn count_nights(employer: TestClient, worker: Int) -> Int {
   employer.get("/nights?from=2027-01-01&worker_id={worker}").int_at("items.size")
 }
 
-test "an employer can change a night until the camp's midnight, all year" {
+test "an employer can drop a night that has a room until 18:00 at the camp, all year" {
   boundary = each(Boundary.all)
   with_server(() => {
     (acme, night) = (new_employer("Acme"), [scenes.stretch(boundary.day(), boundary.day())])
-    (ann, bo) = (new_regular(acme, "Ann", new_room("A"), night), new_worker(acme, "Bo"))
+    ann = new_regular(acme, "Ann", new_room("A"), night)
+
+    wait_until(boundary.evening, -30s)
+    expect put_schedule(acme, ann, []).status() == 200
+    expect count_nights(acme, ann) == 0
+    expect put_schedule(acme, ann, night).status() == 200
+
+    wait_until(boundary.evening, 30s)
+    expect put_schedule(acme, ann, []).status() == 200
+    expect count_nights(acme, ann) == 1
+  })
+}
+
+test "the database closes a night that has a room at the same 18:00" {
+  boundary = each(Boundary.all)
+  with_server(() => {
+    _ = (new_room("A"), new_room("B"), new_worker(new_employer("Acme"), "Ann"))
+    add: Sql = """
+      insert into booking (employer_id, worker_id, night, regular_room_id)
+      values (1, 1, {boundary.date()}, 1)
+      """
+    lend: Sql = "update booking set room_id = 2"
+    send_back: Sql = "update booking set room_id = 1"
+    remove: Sql = "delete from booking"
+
+    wait_until(boundary.evening, -30s)
+    for statement in [add, lend, send_back, remove] { run_sql(statement) }
+
+    wait_until(boundary.evening, 30s)
+    for statement in [add, remove, add, lend] { run_sql(statement) }
+    expect is_refused_by("closed_night_is_not_changed", send_back)
+    expect is_refused_by("closed_night_is_not_removed", remove)
+  })
+}
+
+// Keeps every other change waiting until then. Time only passes if the database is slow.
+fn hold_turn_until(moment: Moment) {
+  with db.Pool = db.new_pool(), db.Db = test_db.of_scene() {
+    db.transaction(tx => {
+      _ = access.take_turn(edit tx)
+      while tx.one<Bool>("select clock_timestamp() < {moment}") == true {}
+    })
+  }
+}
+
+test "a change that's still waiting for its turn at 18:00 can't drop tonight" {
+  with_server(() => {
+    acme = new_employer("Acme")
+    ann = new_regular(acme, "Ann", new_room("A"), [scenes.stretch(2, 3)])
+    wait_until(Boundary.winter.evening, -5s)
+    scenarios.set_peer("sql", :slow(100ms))
+    until = Moment.from_ms(scenarios.checkpoint().at) + 7s
+    _ = tasks.all(
+      () => hold_turn_until(until),
+      () => {
+        _ = tasks.sleep(2s)
+        expect put_schedule(acme, ann, []).status() == 200
+      },
+    )
+
+    expect scenes.chart(ann) == ".A"
+  })
+}
+
+test "an employer can add a night, or drop one that has no room, until midnight, all year" {
+  boundary = each(Boundary.all)
+  with_server(() => {
+    (acme, night) = (new_employer("Acme"), [scenes.stretch(boundary.day(), boundary.day())])
+    room = new_room("A")
+    _ = new_regular(acme, "Cy", room, night)
+    (ann, bo) = (new_regular(acme, "Ann", room, []), new_worker(acme, "Bo"))
+    _ = put_schedule(acme, ann, night)
 
     wait_until(boundary.midnight, -30s)
     expect manager().get("/occupancy").text_at("nights.0.night") == boundary.night
@@ -57,22 +132,27 @@ test "an employer can change a night until the camp's midnight, all year" {
   })
 }
 
-test "the database closes a night at the same midnight" {
+test "the database settles a night that has no room at the same midnight" {
   boundary = each(Boundary.all)
   with_server(() => {
     acme = new_employer("Acme")
-    _ = (new_room("A"), new_worker(acme, "Ann"), new_worker(acme, "Bo"))
+    _ = (new_room("A"), new_room("B"), ["Ann", "Bo", "Cy"].map(name => new_worker(acme, name)))
     add_ann: Sql = """
       insert into booking (employer_id, worker_id, night, regular_room_id)
       values (1, 1, {boundary.date()}, 1)
       """
     add_bo: Sql =
       "insert into booking (employer_id, worker_id, night) values (1, 2, {boundary.date()})"
-    house_ann: Sql = "update booking set room_id = 1"
-    remove_ann: Sql = "delete from booking"
+    house_ann: Sql = "update booking set room_id = 1 where worker_id = 1"
+    remove_ann: Sql = "delete from booking where worker_id = 1"
+    add_cy: Sql = """
+      insert into booking (employer_id, worker_id, night, regular_room_id)
+      values (1, 3, {boundary.date()}, 2)
+      """
+    house_cy: Sql = "update booking set room_id = 2 where worker_id = 3"
 
     wait_until(boundary.midnight, -30s)
-    for statement in [add_ann, house_ann, remove_ann, add_ann] { run_sql(statement) }
+    for statement in [add_ann, remove_ann, add_ann, add_cy, house_cy] { run_sql(statement) }
 
     wait_until(boundary.midnight, 30s)
     expect is_refused_by("past_night_is_not_added", add_bo)

@@ -11,6 +11,11 @@ const leaves_cleaning_gap: Literal = """
       and other.night between new.night - room.cleaning_nights and new.night + room.cleaning_nights)
   """
 
+// From 18:00 on its own date, a night that has a room is closed. This is part of two steps too.
+const is_not_closed: Literal = """
+  old.room_id is null or (now() at time zone 'America/Edmonton') < old.night + time '18:00'
+  """
+
 pub type Migrations {}
 
 // At startup the server runs any of these that it hasn't run before. To change a table, add a step
@@ -98,7 +103,7 @@ pub Migrations is db.Schema {
         """,
     ),
     // A step that has run can't change, so these three spell out clock.stet's time zone.
-    // clock.tests checks that all four agree.
+    // clock.tests checks that they all agree.
     db_rules.on_insert(
       "past_night_is_not_added",
       "booking",
@@ -158,5 +163,7 @@ pub Migrations is db.Schema {
           add constraint one_worker_a_night unique using index sleeper deferrable
         """,
     ).ignorable(),
+    db_rules.on_update("closed_night_is_not_changed", "booking", is_not_closed),
+    db_rules.on_delete("closed_night_is_not_removed", "booking", is_not_closed),
   ]
 }

@@ -15,23 +15,25 @@ import ./scenes {
 with scenarios
 with Keys, keys.KeyChecks = scenes.server_keys()
 
-// Days are counted from 1 March.
-const last_day = 18
 const worker_count = 6
 const rates: List<Dollars> = [150.50, 87.13]
 
-data Slept { worker: Int, day: Int, room: Int? }
+data Slept { worker: Int, day: Int, room: Int?, regular: Int? }
 data ModelWorker { days: Set<Int> = Set(), regular: Int? = none }
 
 data Camp {
   employers: List<TestClient>,
   workers: Map<Int, ModelWorker> = Map(),
   cleaning: Map<Int, Int> = Map(),  // Each room's cleaning nights.
-  today: Int = 1,
+  today: Int = 1,                   // Days are counted from 1 March.
+  last_day: Int = 18,
+  is_evening: Bool = false,  // It's 18:00 or later.
   nights: List<Slept> = [],  // As the server last listed them.
+  // Those that were past or closed before the last change, as they were.
+  settled: List<Slept> = [],
 }
 
-data ListedNight is Json { night: Date, worker_id: Int, room_id: Int? }
+data ListedNight is Json { night: Date, worker_id: Int, room_id: Int?, regular_room_id: Int? }
 data Listed is Json { items: List<ListedNight> }
 
 fn read_nights() -> List<Slept> {
@@ -40,6 +42,7 @@ fn read_nights() -> List<Slept> {
       worker: item.worker_id,
       day: time.days_between(march(0), item.night),
       room: item.room_id,
+      regular: item.regular_room_id,
     }
   })
 }
@@ -60,12 +63,24 @@ fn Camp.is_blocked(self, room: Int, night: Slept) -> Bool {
   @nights.any(other => other.room == room and @are_too_near(room, night, other))
 }
 
+fn Slept.is_same_night(self, other: Slept) -> Bool { (@worker, @day) == (other.worker, other.day) }
+
+fn Camp.is_open(self, night: Slept) -> Bool { not @settled.any(was => was.is_same_night(night)) }
+
+// Call this once time has passed, or a change has been checked.
+fn Camp.settle(edit self) {
+  @settled = @nights.filter(night => {
+    night.day < @today or night.day == @today and @is_evening and night.room is not none
+  })
+}
+
+// This leaves out those on closed nights, which can't be mended.
 fn Camp.collisions(self) -> List<Slept> {
-  @nights.filter(night => night.day >= @today and night.room != @regular(night.worker))
+  @nights.filter(night => @is_open(night) and night.room != @regular(night.worker))
 }
 
 fn Camp.fits(self, worker: Int, room: Int) -> Bool {
-  @nights.filter(night => night.worker == worker and night.day >= @today).all(night => {
+  @nights.filter(night => night.worker == worker and @is_open(night)).all(night => {
     not @is_blocked(room, night) and not @collisions().any(other => {
       @regular(other.worker) == room and @are_too_near(room, night, other)
     })
@@ -73,12 +88,12 @@ fn Camp.fits(self, worker: Int, room: Int) -> Bool {
 }
 
 // Puts `nights[first]` in its regular room, and does the same for any guest who's then in the way.
-// Returns none if that would put someone out of their own room, or change the past.
+// Returns none if that would put someone out of their own room, or change a settled night.
 fn Camp.send_back(self, nights: [Slept], first: Size) -> List<Slept>? {
   var after = copy nights, moved = List<Slept>(), at = first
   loop {
     regular = @regular(after[at].worker)
-    if after[at].day < @today or after[at].room == regular { return none }
+    if not @is_open(after[at]) or after[at].room == regular { return none }
     after[at].room = regular
     moved.push(after[at])
     at = after.find_where(other => moved.any(night => {
@@ -97,6 +112,7 @@ fn Camp.check_state(self) {
 
   for night in @nights {
     if night.room is some(room) { expect not @is_blocked(room, night) }
+    if @is_open(night) { expect night.regular == @regular(night.worker) }
   }
 
   for night in @collisions() {
@@ -109,7 +125,8 @@ fn Camp.check_state(self) {
   // No workers are kept out of their regular rooms only by one another.
   for at in 0..@nights.size { expect @send_back(@nights, at) is none }
 
-  expect manager().get("/collisions").int_at("items.size") == @collisions().size
+  expect manager().get("/collisions").int_at("items.size")
+    == @nights.count(night => night.day >= @today and night.room != night.regular)
 }
 
 data Counted is Json {
@@ -125,18 +142,18 @@ data Occupancy is Json { nights: List<Counted> }
 fn Camp.check_occupancy(self) {
   for i, client in @employers + [manager()] {
     seen = @nights.filter(night => i == @employers.size or night.worker % 2 == i)
-    expected = List.filled_by(last_day - @today + 1, ahead => {
+    expected = List.filled_by(@last_day - @today + 1, ahead => {
       present = seen.filter(night => night.day == @today + ahead)
       housed = present.filter(night => night.room is not none)
       Counted {
         occupied_rooms: Set.of(housed.map(night => night.room)).size,
-        in_regular_room: housed.count(night => night.room == @regular(night.worker)),
-        in_temporary_room: housed.count(night => night.room != @regular(night.worker)),
+        in_regular_room: housed.count(night => night.room == night.regular),
+        in_temporary_room: housed.count(night => night.room != night.regular),
         without_room: present.size - housed.size,
       }
     })
 
-    expect json.decode<Occupancy>(client.get("/occupancy?through={march(last_day)}").body).nights
+    expect json.decode<Occupancy>(client.get("/occupancy?through={march(@last_day)}").body).nights
       == expected
   }
 }
@@ -145,6 +162,7 @@ fn Camp.check_occupancy(self) {
 // room, if any was.
 fn Camp.check_rooms_are_kept(self, before: [Slept], moved: Int?) {
   expect @nights.filter(night => night.day < @today) == before.filter(night => night.day < @today)
+  for night in @settled { expect @nights.has(night) }
 
   for was in before {
     now = @nights.first_where(night => (night.worker, night.day) == (was.worker, was.day))
@@ -164,20 +182,22 @@ fn Camp.check_change(edit self, moved: Int? = none) {
   // A night that was scheduled earlier isn't kept out of its regular room by new ones alone.
   earlier = @nights.filter(night => {
     night.worker != moved and before.any(was => (was.worker, was.day) == (night.worker, night.day))
-      or night.day < @today
+      or not @is_open(night)
   })
 
   for night in @collisions().filter(night => earlier.has(night)) {
     room = @regular(night.worker) else panic("check_state has tested that")
     expect earlier.any(other => other.room == room and @are_too_near(room, night, other))
   }
+
+  @settle()
 }
 
 data BilledLine is Json { worker_id: Int, nights: Int, amount: Dollars }
 data Billed is Json { lines: List<BilledLine>, nights: Int, total: Dollars }
 
 fn Camp.check_bills(self) {
-  let_pass(24h * (last_day + 2))
+  let_pass(24h * (@last_day + 2))
   for i, employer in @employers {
     occupied = @nights.filter(night => night.worker % 2 == i and night.room is not none)
     lines = occupied.map(night => night.worker).sorted().chunks_by(worker => worker).map(same => {
@@ -196,13 +216,13 @@ fn Camp.check_bills(self) {
 data Plan { worker: Int, first: Int, last: Int, on: Int, off: Int, extra: List<Int> }
 
 fn Camp.draw_plan(self, edit rng: random.Rng, worker: Int) -> Plan {
-  first = 1 + rng.below(last_day)
+  first = 1 + rng.below(@last_day)
   var extra = List<Int>()
-  for _ in 0..rng.below(3) { extra.push(@today + rng.below(last_day - @today + 1)) }
+  for _ in 0..rng.below(3) { extra.push(@today + rng.below(@last_day - @today + 1)) }
   Plan {
     worker,
     first,
-    last: first + rng.below(last_day - first + 1),
+    last: first + rng.below(@last_day - first + 1),
     on: 1 + rng.below(5),
     off: rng.below(6),
     extra,
@@ -221,9 +241,9 @@ fn Plan.is_saved(self) -> Bool {
 }
 
 fn Camp.note(edit self, plan: Plan) {
-  today = @today
+  (today, kept) = (@today, @settled.filter(night => night.worker == plan.worker))
   edit worker = @workers.get(plan.worker) else panic("it was added")
-  worker.days.retain(day => day < today)
+  worker.days = Set.of(kept.map(night => night.day))
   worker.days.extend(plan.extra)
   var start = plan.first
   while start <= plan.last {
@@ -250,7 +270,11 @@ fn Camp.assign(edit self, id: Int, room: Int, allow_collisions: Bool) -> Bool {
   expect reply.status() == if is_refused { 409 } else { 200 }
   if is_refused or not is_new { return false }
 
-  if fitting.has(room) { expect reply.int_at("collisions.size") == 0 }
+  if fitting.has(room) {
+    expect reply.int_at("collisions.size")
+      == @settled.count(was => (was.worker, was.day) == (id, @today) and was.room != was.regular)
+  }
+
   edit worker = @workers.get(id) else panic("it was added")
   worker.regular = room
   true
@@ -261,9 +285,10 @@ fn Camp.make_random_change(edit self, edit rng: random.Rng) {
   var is_moved = false
   match rng.below(20) {
     0 => @add_room(1 + rng.below(3))
-    1 if @today < last_day => {
+    1 if @today < @last_day => {
       let_pass(24h)
       @today += 1
+      @settle()
     }
     2 => {
       expect manager().delete("/workers/{worker}/room").status() == 204
@@ -313,10 +338,35 @@ test "every rule holds after each change, and the bills match the nights" (seed:
   })
 }
 
+// ## Evenings
+// With only a few days to choose from, most changes touch tonight.
+
+fn Camp.wait_for(edit self, day: Int, is_evening: Bool) {
+  scenes.wait_for_time(day, if is_evening { "18:00" } else { "17:55" })
+  (@today, @is_evening) = (day, is_evening)
+  @settle()
+}
+
+test "a closed night keeps its room and is billed once, whatever changes afterwards" (seed: u64) {
+  set_time_limit(5m)
+  with_server(() => {
+    var rng = random.new(seed), camp = Camp { ..new_camp(), last_day: 4 }
+    var day = 1
+    while day <= camp.last_day {
+      camp.wait_for(day, is_evening: false)
+      for _ in 0..6 { camp.make_random_change(edit rng) }
+      camp.wait_for(camp.today, is_evening: true)
+      for _ in 0..10 { camp.make_random_change(edit rng) }
+      camp.check_occupancy()
+      day = camp.today + 1
+    }
+
+    camp.check_bills()
+  })
+}
+
 // ## A tangled camp
 // With nine workers and scattered nights, many are guests in a room whose regular is a guest too.
-
-fn Slept.is_same_night(self, other: Slept) -> Bool { (@worker, @day) == (other.worker, other.day) }
 
 fn Camp.give_nights(edit self, worker: Int, days: [Int]) {
   expect put_schedule(@employers[worker % 2], worker, [], days).status() == 200
