@@ -2,7 +2,6 @@
 
 ## Open questions about the spec
 - **How long is the cleaning gap?** The spec gives no length. Here it's whole empty nights, from 1 to 7, chosen for each room when it's added, and 1 by default. So a room can't be turned over in one day. Fourteen days on site is 13 nights, and two such crews pair as 13 nights on and 15 off. Two crews who each sleep 14 nights of 28 can't share.
-- **What's an occupied night?** Nobody checks in, so it's a night that has passed, for which the worker was scheduled and had a room. A no-show is billed unless the employer takes the night off the schedule before midnight that night. So an employer can also drop tonight at 23:59, with its worker already in bed. It pays nothing, and on a stay's first night the room can go straight to someone else. The alternative is to close each night earlier, such as at noon.
 - **What does a night cost?** The spec gives no prices. Each employer has one nightly rate, which is set when it's added and can't be changed.
 - **What if the camp is full?** The schedule is still saved, since the worker is coming either way. The night is listed as a collision with no room, isn't billed, and gets the first room that comes free. A later change may still take a free night beside it, which can keep the waiting worker out for good.
 - **Can a room that was added by mistake be withdrawn?** Not yet, and it's lent at once like any other. Names are compared exactly, so "A101", "a101" and "A101 " are three rooms, and one real room that's entered twice can get two workers. The alternative is to refuse names that look alike, and to let the manager close a room.
@@ -14,19 +13,23 @@
 1. No room holds two workers on one night.
 2. A room stands empty for its cleaning nights between two different workers.
 3. Nobody loses a room because someone else's schedule changed.
-4. A worker who has a regular room sleeps there whenever it's free, or would be if the guests in the way went back to theirs. They go without a room only when none is free.
+4. A worker who has a regular room sleeps there whenever it's free, or would be if the guests in the way went back to theirs. They go without a room only when none is free. Rule 7 comes first.
 5. An employer is billed once for each night that one of its workers had a room, and for nothing else. Past nights never change.
 6. An employer never sees or changes another's workers or bills.
+7. From 18:00 on its own date, a night that has a room is closed. It keeps that room and is billed once, whatever anyone changes afterwards.
 
 ## Other rules
-- The camp's time zone is America/Edmonton. Tonight can be changed until midnight, and a night is billed from 06:00 the next morning.
+- The camp's time zone is America/Edmonton. Tonight can be added until midnight. Until then, a night with no room can be dropped or get one, and after 18:00 it closes as soon as it has one.
+- Nobody checks in, so a no-show is billed. A night is billed from 06:00 the next morning.
+- A change that would drop or move a closed night still succeeds, and applies to the other nights. The schedule reads back as it was sent. A change that's still waiting for its turn at 18:00 counts as made after it.
+- A closed night stays in the lists of nights and occupancy, with the regular room that it had. In a temporary room, it's a collision until midnight. Compatibility treats it as a past night.
 - A rotation may begin in the past, which only sets its rhythm. An extra night can't be added once it has passed. An extra night inside a rotation counts once.
 - A worker's rotations can't overlap, and a schedule reaches at most 731 nights past tonight.
-- A worker with no regular room has no room at all, isn't billed, and has no collisions. `GET /occupancy` counts them in `without_room`.
+- Apart from a closed night, a worker with no regular room has no room at all, isn't billed, and has no collisions. `GET /occupancy` counts them in `without_room`.
 - Only the nights that collide are moved, so a worker may change rooms during a stretch.
 - A guest keeps a temporary room even against that room's own regular, if the regular's schedule changes later.
-- A displaced worker is moved back as soon as the regular room is free, even for tonight, and before the changed worker's new nights are booked. Workers who have been lent each other's rooms go back together.
-- When several workers are waiting for a room, the night that was booked first is tried first. Changing a worker's regular room books all of their upcoming nights again, behind everyone else's.
+- A displaced worker is moved back as soon as the regular room is free, even for tonight unless that's closed, and before the changed worker's new nights are booked. Workers who have been lent each other's rooms go back together.
+- When several workers are waiting for a room, the night that was booked first is tried first. Changing a worker's regular room books all of their upcoming nights again, behind everyone else's, except a closed one.
 - A temporary room is last night's room if that's still free, or else the one that's free the longest, or else the one that was added first. It may be anyone's regular room.
 - Workers of different employers may share a room. An employer sees its workers' rooms, but not who else uses them. It can still tell from a collision that a room is taken, and from the gaps in its workers' ids how many others have been added.
 - Only an employer changes its workers' schedules. The manager can't.

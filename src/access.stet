@@ -5,7 +5,6 @@ import error
 import json { Json }
 import keys
 import sql { Row }
-import time { Date }
 import server/auth
 import server/db { Tx }
 import server/http { MaybeStaff, SignedIn, Staff }
@@ -13,7 +12,7 @@ import server/row_ids { Id }
 import server/tables
 import server/verbs
 import ./calendar { CleaningNights }
-import ./clock
+import ./clock { Now }
 
 // ## Callers
 
@@ -154,9 +153,14 @@ pub fn visible_bookings(viewer: Viewer) -> sql.Rows<Bookings> {
   Bookings.readable(viewer.caller.owner())
 }
 
+// Whether a booking can still be dropped or moved, since its night is neither past nor closed.
+pub fn is_open(now: Now) -> sql.Where<Bookings> {
+  "night >= {now.tonight} and (room_id is null or night > {now.last_evening})"
+}
+
 // Whoever has this is the only one changing bookings, across all copies of the server, until their
 // transaction ends.
-pub check Turn { pub tonight: Date }
+pub check Turn { pub now: Now }
 
 // Any number would do, as long as nothing else in the database locks it.
 const turn_lock = 0x63726577
@@ -164,7 +168,7 @@ const turn_lock = 0x63726577
 // Waits for the turn. Call it before reading anything that the change depends on.
 pub fn take_turn(edit tx: Tx) -> Turn {
   tx.execute("select pg_advisory_xact_lock({turn_lock})")
-  Turn { tonight: clock.tonight(edit tx) }
+  Turn { now: clock.now(edit tx) }
 }
 
 // Every employer's, since one's change can free a room for another's worker. package.stet lets only

@@ -2,14 +2,13 @@
 import error
 import json { Json }
 import sql
-import time { Date }
 import server/db { Page, Tx }
 import server/http
 import server/owned
 import server/verbs { Verbs }
-import ./access { Manager, Room }
+import ./access { Bookings, Manager, Room }
 import ./calendar { RoomId, WorkerId }
-import ./clock
+import ./clock { Now }
 import ./collisions { Outcome }
 import ./planner { Subject }
 import ./rooms { ListedRoom }
@@ -28,26 +27,31 @@ pub fn add_routes(edit router: http.Router<Text>) {
 
 data Fit is sql.Row { worker_id: WorkerId, room_id: RoomId }
 
-// Each worker, with each room that they fit. They fit if all of their upcoming nights are a
+// A closed night can't move, so here it counts as a past one.
+fn open_bookings(manager: Manager, now: Now) -> sql.Rows<Bookings> {
+  access.bookings_for_manager(manager).where(access.is_open(now))
+}
+
+// Each worker, with each room that they fit. They fit if all of their open nights are a
 // cleaning away from everyone who has the room, and from the nights that its regulars are waiting
 // to get back. That's a lot of pairs, so always ask about one worker or one room.
-fn fits(manager: Manager, tonight: Date) -> sql.Rows<Fit> {
-  bookings = access.bookings_for_manager(manager)
+fn fits(manager: Manager, now: Now) -> sql.Rows<Fit> {
+  (bookings, open) = (access.bookings_for_manager(manager), open_bookings(manager, now))
   """
     select worker.id as worker_id, room.id as room_id
     from {access.workers_for_manager(manager)}, {access.rooms()}
     where not exists (
       select 1 from (
         select held.worker_id, held.night from {bookings} held
-        where held.room_id = room.id and held.night >= {tonight}::date - room.cleaning_nights
+        where held.room_id = room.id and held.night >= {now.tonight}::date - room.cleaning_nights
         union all
-        select owed.worker_id, owed.night from {bookings} owed
-        where owed.regular_room_id = room.id and owed.night >= {tonight}
+        select owed.worker_id, owed.night from {open} owed
+        where owed.regular_room_id = room.id
           and owed.room_id is distinct from owed.regular_room_id) other
       where other.worker_id <> worker.id and exists (
-        select 1 from {bookings} own
+        select 1 from {open} own
         where own.employer_id = worker.employer_id and own.worker_id = worker.id
-          and own.night between greatest(other.night - room.cleaning_nights, {tonight})
+          and own.night between other.night - room.cleaning_nights
             and other.night + room.cleaning_nights))
     """
 }
@@ -62,7 +66,7 @@ fn list_compatible_rooms(
   _ = error.found(tx.find<Subject>(access.workers_for_manager(manager), id))
   compatible: sql.Rows<ListedRoom> = """
     select room.* from {rooms.with_regulars(manager)} room
-      join {fits(manager, clock.tonight(edit tx))} fit on fit.room_id = room.id
+      join {fits(manager, clock.now(edit tx))} fit on fit.room_id = room.id
     where fit.worker_id = {id}
     """
   tx.page<ListedRoom>(compatible, "is_empty, id", paging.page())
@@ -70,7 +74,7 @@ fn list_compatible_rooms(
 
 data WorkerFilter is http.Query { without_room: Bool = false }
 
-// This leaves out the room's own regulars, and workers with no upcoming nights, who fit anywhere.
+// This leaves out the room's own regulars, and workers with no open nights, who fit anywhere.
 fn list_compatible_workers(
   manager: Manager,
   edit tx: Tx,
@@ -79,15 +83,14 @@ fn list_compatible_workers(
   paging: owned.Wanted<1000>,
 ) -> Page<Worker> {
   _ = error.found(tx.find<Room>(access.rooms(), id))
-  tonight = clock.tonight(edit tx)
+  now = clock.now(edit tx)
   var compatible: sql.Rows<Worker> = """
     select worker.* from {access.workers_for_manager(manager)}
-      join {fits(manager, tonight)} fit on fit.worker_id = worker.id
+      join {fits(manager, now)} fit on fit.worker_id = worker.id
     where fit.room_id = {id} and worker.regular_room_id is distinct from fit.room_id
       and exists (
-        select 1 from {access.bookings_for_manager(manager)}
-        where booking.employer_id = worker.employer_id and booking.worker_id = worker.id
-          and booking.night >= {tonight})
+        select 1 from {open_bookings(manager, now)}
+        where booking.employer_id = worker.employer_id and booking.worker_id = worker.id)
     """
   if filter.without_room { compatible = compatible.where("regular_room_id is null") }
   tx.page<Worker>(compatible, "id", paging.page())
@@ -108,7 +111,7 @@ fn assign_room(manager: Manager, edit tx: Tx, id: Int, wanted: Assignment) -> Ou
   // Booking the same room again would put the worker behind everyone who's waiting for it.
   if worker.regular_room_id != wanted.room_id {
     if not wanted.allow_collisions
-        and not is_compatible(manager, edit tx, turn.tonight, id, wanted.room_id) {
+        and not is_compatible(manager, edit tx, turn.now, id, wanted.room_id) {
       fail error.conflict(
         "The worker's nights collide with others in that room.",
         code: "incompatible",
@@ -119,17 +122,11 @@ fn assign_room(manager: Manager, edit tx: Tx, id: Int, wanted: Assignment) -> Ou
   }
 
   everyone = access.workers_for_manager(manager).read_only()
-  collisions.outcome(edit tx, access.bookings_for_manager(manager), everyone, id, turn.tonight)
+  collisions.outcome(edit tx, access.bookings_for_manager(manager), everyone, id, turn.now.tonight)
 }
 
-fn is_compatible(
-  manager: Manager,
-  edit tx: Tx,
-  tonight: Date,
-  worker_id: Int,
-  room_id: RoomId,
-) -> Bool {
-  pair = fits(manager, tonight).where("worker_id = {worker_id} and room_id = {room_id}")
+fn is_compatible(manager: Manager, edit tx: Tx, now: Now, worker_id: Int, room_id: RoomId) -> Bool {
+  pair = fits(manager, now).where("worker_id = {worker_id} and room_id = {room_id}")
   tx.one<Fit>("select * from {pair} fit") is not none
 }
 

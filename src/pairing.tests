@@ -58,6 +58,25 @@ test "a room isn't compatible near the nights that one of its regulars is waitin
   })
 }
 
+test "compatibility treats a closed night as a past one" {
+  with_server(() => {
+    (acme, a, b) = (new_employer("Acme"), new_room("A"), new_room("B"))
+    ann = new_regular(acme, "Ann", a, [stretch(2, 2)])
+    bo = new_regular(acme, "Bo", a, [])
+    _ = put_schedule(acme, bo, [stretch(1, 1)])
+    (late, next) = (newcomer(acme, stretch(1, 1)), newcomer(acme, stretch(2, 2)))
+    c = new_room("C")
+    expect listed_ids("/rooms/{c}/compatible-workers") == [ann, bo, late, next]
+
+    // Bo has B tonight, and no other night. Once Ann is gone, he no longer has a claim on A.
+    scenes.wait_for_time(1, "18:00")
+    _ = put_schedule(acme, ann, [])
+    expect listed_ids("/rooms/{c}/compatible-workers") == [late, next]
+    expect listed_ids("/rooms/{a}/compatible-workers") == [late, next]
+    expect listed_ids("/rooms/{b}/compatible-workers") == []
+  })
+}
+
 test "the manager may allow collisions, and so swap two workers' rooms" {
   with_server(() => {
     (acme, a, b) = (new_employer("Acme"), new_room("A"), new_room("B"))

@@ -18,19 +18,20 @@ pub const route_limits = http.Options { cpu: 10s, memory: 1 << 30 }
 pub data Subject is Row { id: WorkerId, employer_id: Int, regular_room_id: RoomId? }
 
 // Makes `wanted` the worker's nights from tonight on. Those that were already booked aren't booked
-// again, so the worker keeps their rooms.
+// again, so the worker keeps their rooms. A closed night stays, whether it's wanted or not.
 pub fn reschedule(edit tx: Tx, turn: Turn, worker: Subject, wanted: [Night]) {
   upcoming = upcoming_bookings(turn, worker)
   booked = Set.of(tx.all<Night>("select {night_number} from {upcoming}"))
-  freed = release(edit tx, upcoming.where("night <> all({dates(wanted)}::date[])"))
+  open = upcoming.where(access.is_open(turn.now))
+  freed = release(edit tx, open.where("night <> all({dates(wanted)}::date[])"))
   settle(edit tx, turn, freed, worker, wanted.filter(night => not booked.has(night)))
 }
 
-// Books all of the worker's upcoming nights again, once their regular room has changed.
+// Books all of the worker's open nights again, once their regular room has changed.
 pub fn rehouse(edit tx: Tx, turn: Turn, worker: Subject) {
-  upcoming = upcoming_bookings(turn, worker)
-  nights = tx.all<Night>("select {night_number} from {upcoming} order by night")
-  freed = release(edit tx, upcoming)
+  open = upcoming_bookings(turn, worker).where(access.is_open(turn.now))
+  nights = tx.all<Night>("select {night_number} from {open} order by night")
+  freed = release(edit tx, open)
   settle(edit tx, turn, freed, worker, nights)
 }
 
@@ -130,7 +131,7 @@ fn dates(nights: [Night]) -> List<Date> { nights.map(night => Date.from_day_numb
 
 fn upcoming_bookings(turn: Turn, worker: Subject) -> sql.Writable<Bookings, sql.Everyone> {
   access.bookings_for_planner(turn).where(
-    "employer_id = {worker.employer_id} and worker_id = {worker.id} and night >= {turn.tonight}"
+    "employer_id = {worker.employer_id} and worker_id = {worker.id} and night >= {turn.now.tonight}"
   )
 }
 
@@ -149,7 +150,7 @@ fn load_waiting(edit tx: Tx, turn: Turn) -> List<Displaced> {
   tx.all<Displaced>("""
     select id, worker_id, {night_number} as night, regular_room_id, room_id
     from {access.bookings_for_planner(turn)}
-    where room_id is distinct from regular_room_id and night >= {turn.tonight}
+    where room_id is distinct from regular_room_id and night >= {turn.now.tonight}
       and room_id is null and regular_room_id is not null
     order by id
     """)
@@ -157,18 +158,19 @@ fn load_waiting(edit tx: Tx, turn: Turn) -> List<Displaced> {
 
 // The collisions that might be mended now that these rooms have a night free. They're those of the
 // rooms' regulars, then those that their temporary rooms hold up, and so on. Only a guest can make
-// way, so it leaves out any that's blocked by another of the room's regulars.
+// way, so it leaves out any that's blocked by another of the room's regulars. It leaves out closed
+// nights too, so those guests stay where they are.
 fn load_candidates(edit tx: Tx, turn: Turn, freed: [RoomId]) -> List<Displaced> {
   bookings = access.bookings_for_planner(turn)
+  open = bookings.where(access.is_open(turn.now))
 
   // Postgres misjudges this statement. Left alone, it spends a second compiling it, and then joins
   // whole tables. The `count` and the `offset` make it look up each booking's neighbors instead.
   tx.execute("set local jit = off")
   tx.all<Displaced>("""
     with recursive hopeful as not materialized (
-      select booking.* from {bookings} join {access.rooms()} on room.id = booking.regular_room_id
+      select booking.* from {open} join {access.rooms()} on room.id = booking.regular_room_id
       where booking.room_id is distinct from booking.regular_room_id
-        and booking.night >= {turn.tonight}
         and 0 = (
           select count(*) filter (where other.room_id = other.regular_room_id) from {bookings} other
           where other.room_id = room.id and other.worker_id <> booking.worker_id

@@ -6,7 +6,7 @@ import sql { Row }
 import ./calendar { Calendar, RoomId, WorkerId }
 import ./schedule { Night }
 
-// An upcoming night that a worker is to spend in a temporary room, or in none.
+// An open night that a worker is to spend in a temporary room, or in none.
 pub data Displaced {
   id: Int,
   worker_id: WorkerId,

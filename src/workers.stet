@@ -59,14 +59,20 @@ fn show_schedule(viewer: Viewer, id: Int) -> Schedule {
 // gives up the nights that the two have in common.
 fn replace_schedule(employer: AsEmployer, edit tx: Tx, id: Int, new: Schedule) -> Outcome {
   turn = access.take_turn(edit tx)
-  tonight = turn.tonight.day_number()
+  tonight = turn.now.tonight.day_number()
   workers = access.own_workers(employer)
   saved = error.found(tx.find<ScheduledWorker>(workers, id))
   if new.refusal(saved.schedule.value, tonight) is some(refusal) { fail explain(refusal) }
 
   tx.must_change("update {workers} set schedule = {json.AsText(new)} where id = {id}")
   planner.reschedule(edit tx, turn, saved.worker, new.upcoming_nights(tonight))
-  collisions.outcome(edit tx, access.own_bookings(employer), workers.read_only(), id, turn.tonight)
+  collisions.outcome(
+    edit tx,
+    access.own_bookings(employer),
+    workers.read_only(),
+    id,
+    turn.now.tonight,
+  )
 }
 
 fn explain(refusal: Refusal) -> error.Error {

@@ -78,7 +78,7 @@ test "a schedule that's refused changes nothing" {
   })
 }
 
-test "a night can be changed until midnight at the camp, and never after" {
+test "a night with no room can be changed until midnight at the camp, and never after" {
   with_server(() => {
     acme = new_employer("Acme")
     ann = new_worker(acme, "Ann")
