@@ -165,5 +165,35 @@ pub Migrations is db.Schema {
     ).ignorable(),
     db_rules.on_update("closed_night_is_not_changed", "booking", is_not_closed),
     db_rules.on_delete("closed_night_is_not_removed", "booking", is_not_closed),
+    // A name's key has A to Z in lower case, and none of Unicode's white space. A trigger keeps it,
+    // since adding a generated column would rewrite the table under the copies that are serving.
+    db.step(
+      "add_room_name_key",
+      """
+        create function room_name_key(name text) returns text language sql immutable
+          return translate(
+            name,
+            'ABCDEFGHIJKLMNOPQRSTUVWXYZ'
+              || U&'\\0009\\000A\\000B\\000C\\000D\\0020\\0085\\00A0\\1680\\2028\\2029\\202F\\205F\\3000'
+              || U&'\\2000\\2001\\2002\\2003\\2004\\2005\\2006\\2007\\2008\\2009\\200A',
+            'abcdefghijklmnopqrstuvwxyz');
+        alter table room add name_key text;
+        create index room_by_name_key on room (name_key);
+        create function set_room_name_key() returns trigger language plpgsql
+          as 'begin new.name_key := room_name_key(new.name); return new; end';
+        create trigger set_name_key before insert or update on room
+          for each row execute function set_room_name_key();
+        update room set name_key = room_name_key(name)
+        """,
+    ),
+    // That index can't be unique, since older rooms may share a key.
+    db_rules.on_insert(
+      "new_room_has_its_own_name",
+      "room",
+      """
+        new.name_key <> '' and not exists (
+          select 1 from room other where other.name_key = new.name_key and other.id <> new.id)
+        """,
+    ),
   ]
 }

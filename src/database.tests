@@ -132,3 +132,12 @@ test "the database refuses to change a rate or a cleaning gap under the nights t
     run_transaction(["update employer set name = 'Apex'", "update room set name = name || '1'"])
   })
 }
+
+test "the database refuses a new room whose name is blank, or looks like another's" {
+  with_camp(() => {
+    for name in ["a", " B\t", "\u{a0}"] {
+      add: Sql = "insert into room (name, cleaning_nights) values ({name}, 1)"
+      expect is_refused_by("new_room_has_its_own_name", add)
+    }
+  })
+}

@@ -1,4 +1,6 @@
 import keys
+import random
+import tasks
 import server/scenarios { Reply, anonymous }
 import server/test_db
 import ./database
@@ -48,5 +50,62 @@ test "a camp that already has names that look alike starts, and keeps those room
     expect listed_names() == ["A101", "A101 ", " "]
     expect is_taken(add("a101"))
     expect add("A102").status() == 201
+  })
+}
+
+fn look_of(name: Str) -> List<Char> {
+  name.char_list().filter(char => not char.is_space()).map(char => char.lower_ascii())
+}
+
+// After the white space come characters that only resemble it, or a letter in the other case.
+const name_parts: Str = "aAzZ1 \t\u{a0}\u{3000}-\u{200b}éÉ\u{212a}k"
+
+test "a new room is refused just when its name is blank or looks like another's" (seed: u64) {
+  set_time_limit(5m)
+  with_server(() => {
+    var rng = random.new(seed), kept = List<Text>()
+    parts = name_parts.char_list()
+    for _ in 0..40 {
+      var name = ""
+      for _ in 0..=rng.below(3) { name.push_char(parts[rng.below(parts.size)]) }
+
+      reply = add(name)
+      if look_of(name).is_empty() {
+        expect reply.status() == 400
+      } else if kept.any(other => look_of(other) == look_of(name)) {
+        expect is_taken(reply)
+      } else {
+        expect reply.status() == 201
+        kept.push(name)
+      }
+    }
+
+    expect listed_names() == kept
+  })
+}
+
+test "of all characters, a name's key drops just the white space, and changes just A to Z" {
+  with_server(() => {
+    // Each name has 100 characters in a row. No text has a zero or a surrogate.
+    scenes.run_sql("""
+      insert into room (name, cleaning_nights)
+      select string_agg(chr(code), '' order by code), 1 from generate_series(1, 1114111) code
+      where code not between 55296 and 57343 group by code / 100
+      """)
+    rows = test_db.rows("select name, name_key from room")
+    expect rows.size > 11_000
+    for row in rows {
+      [some(name), some(key)] = row else panic("neither can be null")
+      expect key.char_list() == look_of(name)
+    }
+  })
+}
+
+test "when names that look alike are sent at once, just one room is added" {
+  with_server(() => {
+    names = ["A101", "a101", "A 101", "A101 "]
+    statuses = tasks.map_index(names.size, i => add(names[i]).status())
+    expect statuses.sorted() == [201, 409, 409, 409]
+    expect listed_names().size == 1
   })
 }
