@@ -2,6 +2,7 @@
 import error
 import json { Json }
 import sql { Row }
+import unicode
 import server/db { Page, Tx }
 import server/http { Created }
 import server/owned
@@ -15,21 +16,32 @@ pub fn add_routes(edit router: http.Router<Text>) {
   router.read("GET /rooms", list_rooms)
 }
 
-type RoomName = Text where 1 <= it.char_count() <= 100
+type RoomName = Text where 1 <= it.char_count() <= 100 and not unicode.trim(it).is_empty()
 
 data NewRoom is Json { name: RoomName, cleaning_nights: CleaningNights = 1 }
 
 fn add_room(manager: Manager, edit tx: Tx, new: NewRoom) -> Created<Room> {
   turn = access.take_turn(edit tx)
+  rooms = access.rooms_for_manager(manager)
   room = tx.execute_one<Room>("""
-    insert into {access.rooms_for_manager(manager)} (name, cleaning_nights)
-    values ({new.name}, {new.cleaning_nights})
+    insert into {rooms} (name, cleaning_nights) values ({new.name}, {new.cleaning_nights})
     on conflict (name) do nothing returning *
     """)
-    else fail error.conflict("Another room has that name.", code: "name_taken")
+    else fail name_taken()
+
+  // The database gives a room its key as it's added. Failing takes the room away again.
+  alike = tx.one<RoomId>("""
+    select other.id from {rooms} added join {rooms} other on other.name_key = added.name_key
+    where added.id = {room.id} and other.id <> added.id limit 1
+    """)
+  if alike is not none { fail name_taken() }
 
   planner.offer_to_waiting(edit tx, turn, [room.id.value])
   Created(room)
+}
+
+fn name_taken() -> error.Error {
+  error.conflict("Another room has that name, or one that looks like it.", code: "name_taken")
 }
 
 pub data ListedRoom is Json, Row {
