@@ -5,7 +5,7 @@ import server/scenarios { Reply, anonymous }
 import server/test_db
 import ./database
 import ./main
-import ./scenes { manager, new_room, with_server }
+import ./scenes { chart, manager, new_employer, new_regular, new_room, put_schedule, with_server }
 
 with scenarios
 with Keys, keys.KeyChecks = scenes.server_keys()
@@ -107,5 +107,35 @@ test "when names that look alike are sent at once, just one room is added" {
     statuses = tasks.map_index(names.size, i => add(names[i]).status())
     expect statuses.sorted() == [201, 409, 409, 409]
     expect listed_names().size == 1
+  })
+}
+
+// ## Withdrawing
+
+fn withdraw(room: Int) -> Reply { manager().delete("/rooms/{room}") }
+
+fn is_in_use(reply: Reply) -> Bool { reply.status() == 409 and reply.contains("room_in_use") }
+
+test "the manager can withdraw an unused room, which is then never listed or lent" {
+  with_server(() => {
+    (acme, a, b, c) = (new_employer("Acme"), new_room("A"), new_room("B"), new_room("C"))
+    (ann, bo) = (new_regular(acme, "Ann", a, []), new_regular(acme, "Bo", a, []))
+    for worker in [ann, bo] { _ = put_schedule(acme, worker, [], [1]) }
+    expect chart(bo) == "B"
+
+    expect acme.delete("/rooms/{c}").status() == 403
+    expect is_in_use(withdraw(a)) and is_in_use(withdraw(b))
+    expect withdraw(c).status() == 204
+    expect withdraw(c).status() == 404
+    expect listed_names() == ["A", "B"]
+
+    cy = new_regular(acme, "Cy", a, [])
+    _ = put_schedule(acme, cy, [], [1])
+    expect chart(cy) == "?"
+    expect scenes.assign(cy, c).contains("unknown_room")
+
+    scenes.wait_for_time(5, "09:00")
+    expect is_in_use(withdraw(b))
+    expect add("C").status() == 201
   })
 }
