@@ -141,3 +141,17 @@ test "the database refuses a new room whose name is blank, or looks like another
     }
   })
 }
+
+test "the database refuses to remove a room that a worker or a night has" {
+  with_camp(() => {
+    remove: Sql = "delete from room where id = 2"
+    wait_for_it: Sql = """
+      insert into booking (employer_id, worker_id, night, regular_room_id)
+      values (1, 1, '2027-03-09', 2)
+      """
+    expect is_transaction_refused_by("worker_regular_room_id_fkey", [give_room_2(1), remove])
+    expect is_transaction_refused_by("booking_room_id_fkey", [move(2, 5, room: 2), remove])
+    expect is_transaction_refused_by("booking_regular_room_id_fkey", [wait_for_it, remove])
+    run_sql(remove)
+  })
+}

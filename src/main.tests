@@ -25,7 +25,8 @@ data Camp {
   employers: List<TestClient>,
   workers: Map<Int, ModelWorker> = Map(),
   cleaning: Map<Int, Int> = Map(),  // Each room's cleaning nights.
-  today: Int = 1,                   // Days are counted from 1 March.
+  rooms_added: Int = 0,
+  today: Int = 1,  // Days are counted from 1 March.
   last_day: Int = 18,
   is_evening: Bool = false,  // It's 18:00 or later.
   nights: List<Slept> = [],  // As the server last listed them.
@@ -111,7 +112,7 @@ fn Camp.check_state(self) {
   }
 
   for night in @nights {
-    if night.room is some(room) { expect not @is_blocked(room, night) }
+    if night.room is some(room) { expect @cleaning.has(room) and not @is_blocked(room, night) }
     if @is_open(night) { expect night.regular == @regular(night.worker) }
   }
 
@@ -256,7 +257,21 @@ fn Camp.note(edit self, plan: Plan) {
 }
 
 fn Camp.add_room(edit self, cleaning_nights: Int) {
-  @cleaning[new_room("Room {@cleaning.size}", cleaning_nights)] = cleaning_nights
+  @cleaning[new_room("Room {@rooms_added}", cleaning_nights)] = cleaning_nights
+  @rooms_added += 1
+}
+
+fn Camp.draw_room(self, edit rng: random.Rng) -> Int { @cleaning.keys()[rng.below(@cleaning.size)] }
+
+// Returns whether the room was unused, and so is gone.
+fn Camp.withdraw(edit self, room: Int) -> Bool {
+  is_used = @workers.any((_, worker) => worker.regular == room)
+    or @nights.any(night => night.room == room or night.regular == room)
+  expect manager().delete("/rooms/{room}").status() == if is_used { 409 } else { 204 }
+  if not is_used { @cleaning.retain((id, _) => id != room) }
+  expect scenes.listed_ids("/rooms") == @cleaning.keys()
+  expect read_nights() == @nights
+  not is_used
 }
 
 // Returns whether the worker's regular room changed.
@@ -299,7 +314,7 @@ fn Camp.make_random_change(edit self, edit rng: random.Rng) {
 
       is_moved = true
     }
-    3..=7 => is_moved = @assign(worker, 1 + rng.below(@cleaning.size), rng.below(2) == 0)
+    3..=7 => is_moved = @assign(worker, @draw_room(edit rng), rng.below(2) == 0)
     else => {
       plan = @draw_plan(edit rng, worker)
       expect @send(plan).status() == 200
@@ -362,6 +377,23 @@ test "a closed night keeps its room and is billed once, whatever changes afterwa
     }
 
     camp.check_bills()
+  })
+}
+
+// ## A camp with rooms to spare
+
+test "a room is withdrawn just when nobody uses it, and every rule holds without it" (seed: u64) {
+  set_time_limit(5m)
+  with_server(() => {
+    var rng = random.new(seed), camp = Camp { ..new_camp(), last_day: 8 }
+    for _ in 0..4 { camp.add_room(1) }
+    for _ in 0..40 {
+      camp.make_random_change(edit rng)
+      if camp.withdraw(camp.draw_room(edit rng)) {
+        camp.add_room(1 + rng.below(2))
+        camp.check_change()
+      }
+    }
   })
 }
 

@@ -139,3 +139,46 @@ test "the manager can withdraw an unused room, which is then never listed or len
     expect add("C").status() == 201
   })
 }
+
+test "a room is in use if it's only a regular room, be it a worker's or a past night's" {
+  with_server(() => {
+    (acme, a, b) = (new_employer("Acme"), new_room("A"), new_room("B"))
+    ann = new_regular(acme, "Ann", a, [])
+    expect is_in_use(withdraw(a))
+
+    // Ann is kept out of A on the 1st by a night of Bo's, which he drops once hers is closed.
+    bo = new_regular(acme, "Bo", a, [scenes.stretch(2, 2)])
+    _ = put_schedule(acme, ann, [], [1])
+    scenes.wait_for_time(1, "18:00")
+    _ = put_schedule(acme, bo, [])
+    for worker in [ann, bo] { _ = scenes.assign(worker, b) }
+    scenes.wait_for_time(5, "09:00")
+    expect manager().get("/nights?from=2027-03-01&room_id={a}").int_at("items.size") == 0
+    expect is_in_use(withdraw(a))
+  })
+}
+
+test "a room that's withdrawn just as it's lent or assigned is either gone or in use" {
+  set_time_limit(5m)
+  is_assigned = each(false, true)
+  with_server(() => {
+    (acme, a, b) = (new_employer("Acme"), new_room("A"), new_room("B"))
+    _ = new_regular(acme, "Ann", a, [scenes.stretch(1, 1)])
+    bo = new_regular(acme, "Bo", a, [])
+    (withdrawn, changed) = simulate(
+      only: [],
+      () => tasks.all(
+        () => withdraw(b),
+        () => if is_assigned { scenes.assign(bo, b) } else { put_schedule(acme, bo, [], [1]) },
+      ),
+    )
+
+    is_gone = withdrawn.status() == 204
+    expect is_gone or is_in_use(withdrawn)
+    expect changed.status() == if is_gone and is_assigned { 400 } else { 200 }
+    expect listed_names() == if is_gone { ["A"] } else { ["A", "B"] }
+    if not is_assigned {
+      expect chart(bo) == if is_gone { "?" } else { "B" }
+    }
+  })
+}
