@@ -4,7 +4,6 @@
 - **How long is the cleaning gap?** The spec gives no length. Here it's whole empty nights, from 1 to 7, chosen for each room when it's added, and 1 by default. So a room can't be turned over in one day. Fourteen days on site is 13 nights, and two such crews pair as 13 nights on and 15 off. Two crews who each sleep 14 nights of 28 can't share.
 - **What does a night cost?** The spec gives no prices. Each employer has one nightly rate, which is set when it's added and can't be changed.
 - **What if the camp is full?** The schedule is still saved, since the worker is coming either way. The night is listed as a collision with no room, isn't billed, and gets the first room that comes free. A later change may still take a free night beside it, which can keep the waiting worker out for good.
-- **Can a room that was added by mistake be withdrawn?** Not yet, and it's lent at once like any other. The alternative is to let the manager close a room.
 - **Is renewing a rotation a change?** Here it is. Once a regular's schedule has ended, their room may be lent, even when another stands empty, and the guest keeps it if the same rotation is then extended. The alternative is to lend rooms that have no regular first.
 - **May an employer learn when a roommate is in camp?** It can now, without the name: it gives its own worker every night, and reads the collisions. Hiding that would mean pairing only workers of one employer.
 - **How large is the camp?** Changes take turns, and one that searches for temporary rooms reads every room. With 20,000 workers and no spare room, that took 2 to 12 s. Of 40 sent at once, 24 got a 503 after 30 s, and a read waited up to 12 s. A camp of that size needs a faster search, or a way to change a whole crew at once.
@@ -18,6 +17,7 @@
 6. An employer never sees or changes another's workers or bills.
 7. From 18:00 on its own date, a night that has a room is closed. It keeps that room and is billed once, whatever anyone changes afterwards.
 8. No new room has a name that looks like another's, even when both are sent at once.
+9. No worker or night is ever left with a withdrawn room.
 
 ## Other rules
 - The camp's time zone is America/Edmonton. Tonight can be added until midnight. Until then, a night with no room can be dropped or get one, and after 18:00 it closes as soon as it has one.
@@ -36,5 +36,6 @@
 - Only an employer changes its workers' schedules. The manager can't.
 - A change that gets no answer, or a 5xx, may still be saved, but never in part.
 - A camp that already has room names that look alike, or a blank one, keeps those rooms.
-- Rooms, employers and workers are never renamed or deleted, and a room's cleaning nights can't be changed. A worker who leaves is given an empty schedule.
+- A new room is lent at once to anyone who's waiting, and is then in use. A withdrawn room's name is free again.
+- Nothing is ever renamed, employers and workers are never deleted, and a room's cleaning nights can't be changed. A worker who leaves is given an empty schedule.
 - An employer may have 20,000 workers. A schedule may have 100 rotations and 1,000 extra nights, and a rotation up to 365 nights on and 365 off. Names have up to 100 characters, and a nightly rate is at most $10,000.

@@ -254,6 +254,6 @@ fn load_calendars(edit tx: Tx, turn: Turn, rooms: [Room], nights: [Night]) -> Li
 }
 
 fn load_calendar(edit tx: Tx, turn: Turn, room_id: RoomId, nights: [Night]) -> Calendar {
-  room = tx.find<Room>(access.rooms(), room_id) else panic("a room is never deleted")
+  room = tx.find<Room>(access.rooms(), room_id) else panic("a regular room is never withdrawn")
   load_calendars(edit tx, turn, [room], nights)[0]
 }

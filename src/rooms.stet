@@ -1,4 +1,4 @@
-// The manager adds the camp's rooms.
+// The manager adds the camp's rooms, and withdraws those that were a mistake.
 import error
 import json { Json }
 import sql { Row }
@@ -6,6 +6,7 @@ import unicode
 import server/db { Page, Tx }
 import server/http { Created }
 import server/owned
+import server/row
 import server/verbs { Verbs }
 import ./access { Manager, Room }
 import ./calendar { CleaningNights, RoomId, WorkerId }
@@ -14,6 +15,7 @@ import ./planner
 pub fn add_routes(edit router: http.Router<Text>) {
   router.with(planner.route_limits, group => { group.change("POST /rooms", add_room) })
   router.read("GET /rooms", list_rooms)
+  router.change("DELETE /rooms/:id", withdraw_room)
 }
 
 type RoomName = Text where 1 <= it.char_count() <= 100 and not unicode.trim(it).is_empty()
@@ -42,6 +44,28 @@ fn add_room(manager: Manager, edit tx: Tx, new: NewRoom) -> Created<Room> {
 
 fn name_taken() -> error.Error {
   error.conflict("Another room has that name, or one that looks like it.", code: "name_taken")
+}
+
+fn withdraw_room(manager: Manager, edit tx: Tx, id: Int) {
+  // Nobody can be given the room while this has the turn.
+  _ = access.take_turn(edit tx)
+  if is_used(manager, edit tx, id) {
+    fail error.conflict("A worker or a night has that room.", code: "room_in_use")
+  }
+
+  tx.must_change("delete from {access.rooms_for_manager(manager)} where id = {id}")
+}
+
+// The last search is only of collisions, which have an index by their regular room.
+fn is_used(manager: Manager, edit tx: Tx, id: RoomId) -> Bool {
+  bookings = access.bookings_for_manager(manager)
+  row.required(tx.one<Bool>("""
+    select exists (select 1 from {access.workers_for_manager(manager)} where regular_room_id = {id})
+      or exists (select 1 from {bookings} where room_id = {id})
+      or exists (
+        select 1 from {bookings}
+        where regular_room_id = {id} and room_id is distinct from regular_room_id)
+    """))
 }
 
 pub data ListedRoom is Json, Row {
