@@ -65,6 +65,49 @@ test "the worker whose schedule changed gets a temporary room, which they then k
   })
 }
 
+test "a spare room is lent before a regular's, so a rotation that has run out can be extended" {
+  with_server(() => {
+    (acme, a, b, _) = (new_employer("Acme"), new_room("A"), new_room("B"), new_room("C"))
+    ann = new_regular(acme, "Ann", a, [rotation(1, 2, 2, 5)])
+    (bo, cy) = (new_regular(acme, "Bo", b, []), new_regular(acme, "Cy", b, []))
+    for worker in [bo, cy] { _ = put_schedule(acme, worker, [stretch(8, 9)]) }
+    expect chart(cy) == ".......CC"
+
+    _ = put_schedule(acme, ann, [rotation(1, 9, 2, 5)])
+    expect chart(ann) == "AA.....AA"
+    expect manager().get("/collisions?worker_id={ann}").int_at("items.size") == 0
+  })
+}
+
+test "of two rooms that come free together, a waiting worker is lent the spare one" {
+  with_server(() => {
+    (acme, a, b, _) = (new_employer("Acme"), new_room("A"), new_room("B"), new_room("C"))
+    _ = (new_regular(acme, "Ann", a, [stretch(4, 4)]), new_regular(acme, "Bo", b, [stretch(1, 4)]))
+    (cy, di) = (new_regular(acme, "Cy", a, []), new_regular(acme, "Di", b, []))
+    _ = put_schedule(acme, cy, [], [1, 3])
+    _ = put_schedule(acme, di, [], [2])
+    expect (chart(cy), chart(di)) == ("A.C", ".?")
+
+    _ = put_schedule(acme, cy, [])
+    expect chart(di) == ".C"
+  })
+}
+
+test "a regular's room is still lent if it's free for longer, or was last night's" {
+  with_server(() => {
+    (acme, a, b, _) = (new_employer("Acme"), new_room("A"), new_room("B"), new_room("C"))
+    _ = (new_regular(acme, "Ann", a, []), new_regular(acme, "Bo", b, [stretch(1, 9)]))
+    (cy, di) = (new_regular(acme, "Cy", b, []), new_regular(acme, "Di", b, []))
+    _ = put_schedule(acme, cy, [stretch(4, 4)])
+    _ = put_schedule(acme, di, [stretch(1, 3)])
+    expect (chart(cy), chart(di)) == ("...C", "AAA")
+
+    _ = put_schedule(acme, cy, [])
+    _ = put_schedule(acme, di, [stretch(1, 4)])
+    expect chart(di) == "AAAA"
+  })
+}
+
 test "workers go back to their regular rooms as those come free, one after another" {
   with_server(() => {
     (acme, a, b, _) = (new_employer("Acme"), new_room("A"), new_room("B"), new_room("C"))
