@@ -174,11 +174,45 @@ fn Camp.check_rooms_are_kept(self, before: [Slept], moved: Int?) {
   }
 }
 
+fn Camp.is_regular_room(self, room: Int) -> Bool {
+  @workers.any((_, worker) => worker.regular == room)
+}
+
+// Unless it continues a stay, a room isn't lent for nights that a spare or an older one could have
+// had. Spare rooms come first.
+fn Camp.check_lending(self, before: [Slept], moved: Int?) {
+  lent = @collisions().filter(night => {
+    night.room is not none and (night.worker == moved or not before.has(night))
+  })
+
+  for first in lent {
+    if @nights.any(night => {
+      (night.worker, night.day, night.room) == (first.worker, first.day - 1, first.room)
+    }) {
+      continue
+    }
+
+    var stay = List<Slept>(), night = first
+    while lent.has(night) {
+      stay.push(night)
+      night.day += 1
+    }
+
+    room = first.room else panic("it was lent")
+    for other in @cleaning.keys() {
+      if (@is_regular_room(other), other) < (@is_regular_room(room), room) {
+        expect stay.any(each => @is_blocked(other, each))
+      }
+    }
+  }
+}
+
 // Reads the nights after one change, and checks every rule.
 fn Camp.check_change(edit self, moved: Int? = none) {
   before = replace(edit @nights, read_nights())
   @check_state()
   @check_rooms_are_kept(before, moved)
+  @check_lending(before, moved)
 
   // A night that was scheduled earlier isn't kept out of its regular room by new ones alone.
   earlier = @nights.filter(night => {
@@ -265,8 +299,8 @@ fn Camp.draw_room(self, edit rng: random.Rng) -> Int { @cleaning.keys()[rng.belo
 
 // Returns whether the room was unused, and so is gone.
 fn Camp.withdraw(edit self, room: Int) -> Bool {
-  is_used = @workers.any((_, worker) => worker.regular == room)
-    or @nights.any(night => night.room == room or night.regular == room)
+  is_used =
+    @is_regular_room(room) or @nights.any(night => night.room == room or night.regular == room)
   expect manager().delete("/rooms/{room}").status() == if is_used { 409 } else { 204 }
   if not is_used { @cleaning.retain((id, _) => id != room) }
   expect scenes.listed_ids("/rooms") == @cleaning.keys()
@@ -382,7 +416,7 @@ test "a closed night keeps its room and is billed once, whatever changes afterwa
 
 // ## A camp with rooms to spare
 
-test "a room is withdrawn just when nobody uses it, and every rule holds without it" (seed: u64) {
+test "spare rooms are lent first, and a room is withdrawn just when it's unused" (seed: u64) {
   set_time_limit(5m)
   with_server(() => {
     var rng = random.new(seed), camp = Camp { ..new_camp(), last_day: 8 }
