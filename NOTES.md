@@ -4,7 +4,6 @@
 - **How long is the cleaning gap?** The spec gives no length. Here it's whole empty nights, from 1 to 7, chosen for each room when it's added, and 1 by default. So a room can't be turned over in one day. Fourteen days on site is 13 nights, and two such crews pair as 13 nights on and 15 off. Two crews who each sleep 14 nights of 28 can't share.
 - **What does a night cost?** The spec gives no prices. Each employer has one nightly rate, which is set when it's added and can't be changed.
 - **What if the camp is full?** The schedule is still saved, since the worker is coming either way. The night is listed as a collision with no room, isn't billed, and gets the first room that comes free. A later change may still take a free night beside it, which can keep the waiting worker out for good.
-- **Is renewing a rotation a change?** Here it is. Once a regular's schedule has ended, their room may be lent, even when another stands empty, and the guest keeps it if the same rotation is then extended. The alternative is to lend rooms that have no regular first.
 - **May an employer learn when a roommate is in camp?** It can now, without the name: it gives its own worker every night, and reads the collisions. Hiding that would mean pairing only workers of one employer.
 - **How large is the camp?** Changes take turns, and one that searches for temporary rooms reads every room. With 20,000 workers and no spare room, that took 2 to 12 s. Of 40 sent at once, 24 got a 503 after 30 s, and a read waited up to 12 s. A camp of that size needs a faster search, or a way to change a whole crew at once.
 
@@ -28,10 +27,10 @@
 - A worker's rotations can't overlap, and a schedule reaches at most 731 nights past tonight.
 - Apart from a closed night, a worker with no regular room has no room at all, isn't billed, and has no collisions. `GET /occupancy` counts them in `without_room`.
 - Only the nights that collide are moved, so a worker may change rooms during a stretch.
-- A guest keeps a temporary room even against that room's own regular, if the regular's schedule changes later.
+- A guest keeps a temporary room even against that room's own regular, if the regular's schedule changes later. Renewing a rotation counts as a change.
 - A displaced worker is moved back as soon as the regular room is free, even for tonight unless that's closed, and before the changed worker's new nights are booked. Workers who have been lent each other's rooms go back together.
 - When several workers are waiting for a room, the night that was booked first is tried first. Changing a worker's regular room books all of their upcoming nights again, behind everyone else's, except a closed one.
-- A temporary room is last night's room if that's still free, or else the one that's free the longest, or else the one that was added first. It may be anyone's regular room.
+- A temporary room is last night's room if that's still free, or else the one that's free the longest, or else one that's nobody's regular room, or else the one that was added first. Free the longest counts just the nights in a row that the worker needs it for. A room that's already lent stays lent.
 - Workers of different employers may share a room. An employer sees its workers' rooms, but not who else uses them. It can still tell from a collision that a room is taken, and from the gaps in its workers' ids how many others have been added.
 - Only an employer changes its workers' schedules. The manager can't.
 - A change that gets no answer, or a 5xx, may still be saved, but never in part.

@@ -7,5 +7,5 @@ limits src/main.stet
 
   // One file says which rows a statement can reach.
   only src/access may use server/tables
-  only src/planner may use src/access.bookings_for_planner
+  only src/planner may use src/access.bookings_for_planner, src/access.regular_rooms_for_planner
   nobody may use db.unchecked

@@ -130,6 +130,13 @@ pub fn visible_workers(viewer: Viewer) -> sql.Rows<Workers> {
   Workers.readable(viewer.caller.owner())
 }
 
+pub data RegularRoom is Row { room_id: Int? }
+
+// Every worker's regular room, without whose it is.
+pub fn regular_rooms_for_planner(_: Turn) -> sql.Rows<RegularRoom> {
+  "select regular_room_id as room_id from {Workers.whole().shared()}"
+}
+
 // ## Bookings
 // A booking is one night of one worker's schedule.
 

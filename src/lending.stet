@@ -55,7 +55,8 @@ pub fn lend(edit calendars: [Calendar], worker: WorkerId, nights: [Night]) -> Li
 }
 
 // Returns the position of the room to give the worker for the first of `nights`. To save them from
-// moving, that's last night's room, or else the one that they can stay in the longest.
+// moving, that's last night's room, or else the one that they can stay in the longest. A tie goes
+// to the one that's listed first.
 fn best_room(calendars: [Calendar], worker: WorkerId, nights: [Night]) -> Size? {
   require not nights.is_empty()
   claim match result {

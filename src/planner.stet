@@ -76,7 +76,7 @@ fn book_regular_room(
 fn book_temporary_rooms(edit tx: Tx, turn: Turn, worker: Subject, nights: [Night]) {
   if nights.is_empty() { return }
 
-  rooms = tx.all<Room>("select * from {access.rooms()} order by id")
+  rooms = load_rooms_to_lend(edit tx, turn, access.rooms())
   var calendars = load_calendars(edit tx, turn, rooms, nights)
   lent = lending.lend(edit calendars, worker.id, nights)
   insert_bookings(edit tx, turn, worker, nights, at => lent[at])
@@ -109,7 +109,7 @@ pub fn offer_to_waiting(edit tx: Tx, turn: Turn, room_ids: [RoomId]) {
   waiting = load_waiting(edit tx, turn)
   if waiting.is_empty() { return }
 
-  rooms = load_rooms(edit tx, room_ids)
+  rooms = load_rooms_to_lend(edit tx, turn, access.rooms().where("id = any({room_ids})"))
   var calendars = load_calendars(edit tx, turn, rooms, waiting.map(booking => booking.night))
   var moves = Map<RoomId, List<Int>>()
   for bookings in waiting.chunks_by(booking => booking.worker_id) {
@@ -143,6 +143,17 @@ fn release(edit tx: Tx, bookings: sql.Writable<Bookings, sql.Everyone>) -> List<
 
 fn load_rooms(edit tx: Tx, ids: [RoomId]) -> List<Room> {
   tx.all<Room>("select * from {access.rooms()} where id = any({ids}) order by id")
+}
+
+// In the order that breaks a tie between them: those that are nobody's regular room, and then the
+// rest, each as they were added.
+fn load_rooms_to_lend(edit tx: Tx, turn: Turn, rooms: sql.Rows<Room>) -> List<Room> {
+  tx.all<Room>("""
+    select * from {rooms}
+    order by exists (
+      select 1 from {access.regular_rooms_for_planner(turn)} regular
+      where regular.room_id = room.id), id
+    """)
 }
 
 // The collisions that have no room.
@@ -227,6 +238,7 @@ fn insert_bookings(
 data Sleepers is Row { room_id: RoomId?, nights: List<Night>, workers: List<WorkerId> }
 
 // Each calendar has just the bookings that could block one of `nights`, so book no others in it.
+// They're in the order of `rooms`.
 fn load_calendars(edit tx: Tx, turn: Turn, rooms: [Room], nights: [Night]) -> List<Calendar> {
   reach = rooms.map(room => room.cleaning_nights).max() else return []
   var nearby = Set<Night>()

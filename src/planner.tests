@@ -110,8 +110,8 @@ test "a regular's room is still lent if it's free for longer, or was last night'
 
 test "workers go back to their regular rooms as those come free, one after another" {
   with_server(() => {
-    (acme, a, b, _) = (new_employer("Acme"), new_room("A"), new_room("B"), new_room("C"))
-    ann = new_regular(acme, "Ann", a, [stretch(1, 4)])
+    (acme, a, b, c) = (new_employer("Acme"), new_room("A"), new_room("B"), new_room("C"))
+    (ann, _) = (new_regular(acme, "Ann", a, [stretch(1, 4)]), new_regular(acme, "Di", c, []))
     (bo, cy) = (new_regular(acme, "Bo", a, []), new_regular(acme, "Cy", b, []))
     for worker in [bo, cy] { _ = put_schedule(acme, worker, [stretch(1, 4)]) }
     expect (chart(bo), chart(cy)) == ("BBBB", "CCCC")
