@@ -9,6 +9,7 @@ import shutil
 import subprocess
 import sys
 import time
+import urllib.error
 import urllib.request
 from concurrent.futures import ThreadPoolExecutor
 from datetime import date, timedelta
@@ -133,6 +134,29 @@ def check_camp():
         assert call(acme, "GET", f"/employers/1/bills/{day:%Y-%m}")["nights"] == 0
 
     check_ring(acme, start)
+    check_names_and_withdrawing()
+
+
+def check_names_and_withdrawing():
+    def try_call(method, path, body, port):
+        try:
+            return call(MANAGER, method, path, body, port)
+        except urllib.error.HTTPError as refusal:
+            return refusal.code
+
+    # Nobody is left waiting, or they'd be lent the new room.
+    waiting = sql("select distinct worker_id from booking where room_id is null and regular_room_id is not null")
+    for worker in waiting.split():
+        call(MANAGER, "DELETE", f"/workers/{worker}/room")
+
+    # Names that look alike race through the two copies, and then so do withdrawals of the one room.
+    names = ["X" * 99, "x" * 99, "X" * 99 + " ", "\u00a0" + "x" * 99]
+    with ThreadPoolExecutor(len(names)) as pool:
+        added = list(pool.map(lambda name, port: try_call("POST", "/rooms", {"name": name}, port), names, PORTS * 2))
+        assert added.count(409) == 3, added
+        path = next(f"/rooms/{room['id']}" for room in added if room != 409)
+        assert set(pool.map(lambda port: try_call("DELETE", path, None, port), PORTS)) == {None, 404}
+    assert try_call("DELETE", "/rooms/1", None, PORTS[0]) == 409
 
 
 def check_ring(acme, start):
