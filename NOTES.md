@@ -5,12 +5,12 @@ None.
 
 ## Rules that must always hold
 1. No room holds two workers on one night.
-2. A room stands empty for its cleaning nights between two different workers.
-3. Nobody loses a room because someone else's schedule changed.
+2. Between one worker's check-out and another's check-in, a room gets its whole cleaning time, as that stood when the later night closed.
+3. Nobody loses a room because someone else's schedule or hours changed, or because a room's cleaning did.
 4. A worker who has a regular room sleeps there whenever it's free, or would be if the guests in the way went back to theirs. They go without a room only when none is free. Rule 7 comes first.
-5. An employer is billed once for each night that one of its workers had a room, and for nothing else. Past nights never change.
+5. An employer is billed once for each night that one of its workers had a room, and for nothing else. Past nights never change, and nor do their hours.
 6. An employer never sees or changes another's workers or bills.
-7. From 18:00 on its own date, a night that has a room is closed. It keeps that room and is billed once, whatever anyone changes afterwards.
+7. From 18:00 on its own date, a night that has a room is closed. It keeps that room and its hours, and is billed once, whatever anyone changes afterwards.
 8. No new room has a name that looks like another's, even when both are sent at once.
 9. No worker or night is ever left with a withdrawn room.
 
@@ -19,7 +19,12 @@ None.
 - Nobody checks in, so a no-show is billed. A night is billed from 06:00 the next morning.
 - A change that would drop or move a closed night still succeeds, and applies to the other nights. The schedule reads back as it was sent. A change that's still waiting for its turn at 18:00 counts as made after it.
 - A closed night stays in the lists of nights and occupancy, with the regular room that it had. In a temporary room, it's a collision until midnight. Compatibility treats it as a past night.
-- The cleaning gap is whole empty nights, from 1 to 7, chosen for each room when it's added, and 1 by default. So a room can't be turned over in one day, and two crews who each sleep 14 nights of 28 can't share.
+- A night runs from check-in on its date to check-out on the next, in whole hours on the camp's clock. A schedule that leaves an hour out gets 18 or 8, even if the one that it replaces had another. So do schedules and nights from before there were hours. Hours don't change when a night closes or is billed.
+- A room's cleaning is either 1 to 7 empty nights, which ignores workers' hours, or 1 to 12 hours. With hours, one worker may follow another on the very next night just when the check-in is at least that long after the check-out, and an empty night is always enough.
+- Changed hours apply to the worker's open nights, which are those neither past nor closed. One that no longer fits its room is booked again as a new night, even if that worker was there first. The rest keep their rooms and their place in line.
+- A change of cleaning is refused if an open night that has the room would be too near another worker's night there, even a past one. Two nights that are each past or closed aren't judged again. A new night is judged against both, so after a longer cleaning is set, even the worker who's in the room may not be able to add the next night there.
+- Where changed hours or a changed cleaning make space, displaced workers go back and waiting ones get rooms at once, in the usual order. That includes the worker whose hours changed.
+- Housekeeping's list has a room on the date that its sleeper leaves it, even for another room, and only on that date, however many cleaning nights it has. Its "today" moves on at the camp's midnight.
 - An employer has one nightly rate, which is set when it's added and can't be changed.
 - In a full camp, a schedule is still saved. A night with no room is listed as a collision, isn't billed, and gets the first room that comes free. It reserves nothing, so a later change may take a free night beside it and keep it out.
 - A rotation may begin in the past, which only sets its rhythm. An extra night can't be added once it has passed. An extra night inside a rotation counts once.
@@ -36,5 +41,5 @@ None.
 - A change that gets no answer, or a 5xx, may still be saved, but never in part.
 - A camp that already has room names that look alike, or a blank one, keeps those rooms.
 - A new room is lent at once to anyone who's waiting, and is then in use. A withdrawn room's name is free again.
-- Nothing is ever renamed, employers and workers are never deleted, and a room's cleaning nights can't be changed. A worker who leaves is given an empty schedule.
+- Nothing is ever renamed, and employers and workers are never deleted. A worker who leaves is given an empty schedule.
 - An employer may have 20,000 workers. A schedule may have 100 rotations and 1,000 extra nights, and a rotation up to 365 nights on and 365 off. Names have up to 100 characters, and a nightly rate is at most $10,000.
