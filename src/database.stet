@@ -195,5 +195,37 @@ pub Migrations is db.Schema {
           select 1 from room other where other.name_key = new.name_key and other.id <> new.id)
         """,
     ),
+    db.step(
+      "give_bookings_hours",
+      """
+        alter table booking
+          add check_in_hour smallint not null default 18,
+          add check_out_hour smallint not null default 8,
+          add constraint hours_are_in_range
+            check (check_in_hour between 12 and 23 and check_out_hour between 4 and 17) not valid
+        """,
+    ),
+    db.step("validate_hours", "alter table booking validate constraint hours_are_in_range"),
+    // A rule that's replaced needs a new name. Now a booking may also take the hours of its own
+    // worker's schedule, if it stays where it is. An older schedule has no hours in its JSON.
+    db_rules.on_update(
+      "nobody_is_put_out_2",
+      "booking",
+      """
+        (new.employer_id, new.worker_id, new.night) = (old.employer_id, old.worker_id, old.night)
+          and case when (new.check_in_hour, new.check_out_hour) = (old.check_in_hour, old.check_out_hour)
+            then new.regular_room_id = old.regular_room_id and new.room_id is not null
+              and (old.room_id is null or new.room_id = old.regular_room_id)
+            else new.regular_room_id is not distinct from old.regular_room_id
+              and new.room_id is not distinct from old.room_id
+              and exists (
+                select 1 from worker
+                where worker.id = new.worker_id
+                  and new.check_in_hour = coalesce((worker.schedule ->> 'check_in_hour')::int, 18)
+                  and new.check_out_hour = coalesce((worker.schedule ->> 'check_out_hour')::int, 8))
+          end
+        """,
+    ),
+    db_rules.drop("nobody_is_put_out"),
   ]
 }

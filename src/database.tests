@@ -62,6 +62,40 @@ test "the database refuses to put a worker out of a room" {
   })
 }
 
+fn check_out_at(hour: Int, worker: Int, day: Int) -> Sql {
+  """
+    update booking set check_out_hour = {hour}
+    where worker_id = {worker} and night = {scenes.march(day)}
+    """
+}
+
+fn schedule_check_out_at(hour: Int, worker: Int) -> Sql {
+  """
+    update worker set schedule = schedule || jsonb_build_object('check_out_hour', {hour})
+    where id = {worker}
+    """
+}
+
+test "the database only lets an open night's hours change, and only to its own schedule's" {
+  with_camp(() => {
+    (own, other) = (schedule_check_out_at(9, worker: 1), schedule_check_out_at(9, worker: 2))
+    expect is_transaction_refused_by("nobody_is_put_out", [other, check_out_at(9, 1, day: 4)])
+    expect is_transaction_refused_by("nobody_is_put_out", [
+      own,
+      "update booking set check_out_hour = 9, room_id = 2 where night = '2027-03-04'",
+    ])
+    expect is_refused_by("hours_are_in_range", check_out_at(18, 1, day: 4))
+
+    scenes.wait_for_time(3, "18:00")
+    expect is_transaction_refused_by("_night_is_not_changed", [own, check_out_at(9, 1, day: 2)])
+    expect is_transaction_refused_by("closed_night_is_not_changed", [
+      own,
+      check_out_at(9, 1, day: 3),
+    ])
+    run_transaction([own, check_out_at(9, 1, day: 4)])
+  })
+}
+
 const drop_rule: Str = "only_own_change_drops_booking"
 
 test "the database refuses to hand a room to someone else by booking both workers again" {

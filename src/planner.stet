@@ -1,5 +1,6 @@
 // Every change to bookings is made here. calendar.stet, lending.stet and returning.stet decide who
 // has a room, and this loads the calendars and saves what was decided.
+import json
 import sql { Row }
 import time { Date }
 import server/db { Tx }
@@ -8,23 +9,39 @@ import ./access { Bookings, Room, Turn }
 import ./calendar { Calendar, RoomId, WorkerId }
 import ./lending
 import ./returning { Displaced }
-import ./schedule { Night }
+import ./schedule { CheckInHour, CheckOutHour, Night, Schedule }
 
 // For the routes that call this module. A search for temporary rooms may load two years of every
 // room's calendar. Changes take turns, so only one request uses this much at a time.
 pub const route_limits = http.Options { cpu: 10s, memory: 1 << 30 }
 
 // The worker whose bookings are being changed.
-pub data Subject is Row { id: WorkerId, employer_id: Int, regular_room_id: RoomId? }
+pub data Subject is Row {
+  id: WorkerId,
+  employer_id: Int,
+  regular_room_id: RoomId?,
+  schedule: json.AsText<Schedule>,
+}
 
-// Makes `wanted` the worker's nights from tonight on. Those that were already booked aren't booked
+// Books the worker's new schedule from tonight on. Nights that were already booked aren't booked
 // again, so the worker keeps their rooms. A closed night stays, whether it's wanted or not.
-pub fn reschedule(edit tx: Tx, turn: Turn, worker: Subject, wanted: [Night]) {
+pub fn reschedule(edit tx: Tx, turn: Turn, worker: Subject) {
+  wanted = worker.schedule.value.upcoming_nights(turn.now.tonight.day_number())
   upcoming = upcoming_bookings(turn, worker)
   booked = Set.of(tx.all<Night>("select {night_number} from {upcoming}"))
   open = upcoming.where(access.is_open(turn.now))
   freed = release(edit tx, open.where("night <> all({dates(wanted)}::date[])"))
+  change_hours(edit tx, open, worker.schedule.value)
   settle(edit tx, turn, freed, worker, wanted.filter(night => not booked.has(night)))
+}
+
+// Gives a worker's `open` nights the hours of their `new` schedule.
+fn change_hours(edit tx: Tx, open: sql.Writable<Bookings, sql.Everyone>, new: Schedule) {
+  outdated =
+    open.where("check_in_hour <> {new.check_in_hour} or check_out_hour <> {new.check_out_hour}")
+  tx.execute("""
+    update {outdated} set check_in_hour = {new.check_in_hour}, check_out_hour = {new.check_out_hour}
+    """)
 }
 
 // Books all of the worker's open nights again, once their regular room has changed.
@@ -211,6 +228,8 @@ data NewBooking is Row {
   employer_id: Int,
   worker_id: WorkerId,
   night: Date,
+  check_in_hour: CheckInHour,
+  check_out_hour: CheckOutHour,
   regular_room_id: RoomId?,
   room_id: RoomId?,
 }
@@ -227,6 +246,8 @@ fn insert_bookings(
     employer_id: worker.employer_id,
     worker_id: worker.id,
     night: Date.from_day_number(nights[at]),
+    check_in_hour: worker.schedule.value.check_in_hour,
+    check_out_hour: worker.schedule.value.check_out_hour,
     regular_room_id: worker.regular_room_id,
     room_id: room_at(at),
   })

@@ -248,7 +248,8 @@ test "from 18:00, tonight is kept and billed once, however often it's dropped" {
     ann = new_regular(acme, "Ann", new_room("A"), [stretch(1, 3)])
     wait_for_time(1, "18:00")
     expect put_schedule(acme, ann, []).status() == 200
-    expect acme.get("/workers/{ann}/schedule").body == `{"rotations":[],"extra_nights":[]}`
+    expect acme.get("/workers/{ann}/schedule").body
+      == `{"rotations":[],"extra_nights":[],"check_in_hour":18,"check_out_hour":8}`
     expect chart(ann) == "A"
 
     wait_for_time(1, "19:00")

@@ -9,7 +9,7 @@ import server/scenarios { Reply, TestClient, as_user }
 import server/test_db
 import ./database
 import ./main
-import ./schedule { NightsOff, NightsOn, Rotation, Schedule }
+import ./schedule { CheckInHour, CheckOutHour, NightsOff, NightsOn, Rotation, Schedule }
 
 const manager_token: Str = "the manager's token for tests"
 
@@ -74,8 +74,16 @@ pub fn put_schedule(
   worker: Int,
   rotations: [Rotation],
   extra: [Int] = [],
+  check_in: CheckInHour = 18,
+  check_out: CheckOutHour = 8,
 ) -> Reply {
-  new = Schedule { rotations: copy rotations, extra_nights: extra.map(day => march(day)) }
+  new = Schedule {
+    rotations: copy rotations,
+    extra_nights: extra.map(day => march(day)),
+    check_in_hour: check_in,
+    check_out_hour: check_out,
+  }
+
   employer.put("/workers/{worker}/schedule", json.encode(new))
 }
 

@@ -22,7 +22,17 @@ pub data Rotation {
 pub type Rotations = List<Rotation> where it.size <= 100
 pub type ExtraNights = List<Date> where it.size <= 1000
 
-pub data Schedule { rotations: Rotations, extra_nights: ExtraNights }
+// A night runs from check-in on its date to check-out on the next, by the camp's clock.
+pub type CheckInHour = Int where 12 <= it <= 23
+pub type CheckOutHour = Int where 4 <= it <= 17
+
+pub data Schedule {
+  rotations: Rotations,
+  extra_nights: ExtraNights,
+  check_in_hour: CheckInHour = 18,
+  check_out_hour: CheckOutHour = 8,
+}
+
 pub Schedule is Json { is_saved = true }
 
 // Whether the night is in stretch number `stretch` of the rotation, counting from 0.

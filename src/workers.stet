@@ -48,10 +48,8 @@ fn list_workers(viewer: Viewer, paging: owned.Wanted<1000>) -> Page<Worker> {
   db.page<Worker>(access.visible_workers(viewer), "id", paging.page())
 }
 
-data ScheduledWorker is Row { worker: Subject, schedule: json.AsText<Schedule> }
-
 fn show_schedule(viewer: Viewer, id: Int) -> Schedule {
-  found = db.one<ScheduledWorker>("select * from {access.visible_workers(viewer)} where id = {id}")
+  found = db.one<Subject>("select * from {access.visible_workers(viewer)} where id = {id}")
   error.found(found).schedule.value
 }
 
@@ -61,11 +59,12 @@ fn replace_schedule(employer: AsEmployer, edit tx: Tx, id: Int, new: Schedule) -
   turn = access.take_turn(edit tx)
   tonight = turn.now.tonight.day_number()
   workers = access.own_workers(employer)
-  saved = error.found(tx.find<ScheduledWorker>(workers, id))
+  saved = error.found(tx.find<Subject>(workers, id))
   if new.refusal(saved.schedule.value, tonight) is some(refusal) { fail explain(refusal) }
 
-  tx.must_change("update {workers} set schedule = {json.AsText(new)} where id = {id}")
-  planner.reschedule(edit tx, turn, saved.worker, new.upcoming_nights(tonight))
+  changed = Subject { ..saved, schedule: json.AsText(new) }
+  tx.must_change("update {workers} set schedule = {changed.schedule} where id = {id}")
+  planner.reschedule(edit tx, turn, changed)
   collisions.outcome(
     edit tx,
     access.own_bookings(employer),

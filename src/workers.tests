@@ -1,6 +1,7 @@
 import keys
 import tasks
 import server/scenarios
+import server/test_db
 import ./scenes {
   let_pass, manager, new_employer, new_worker, put_schedule, rotation, stretch, with_server,
 }
@@ -101,5 +102,56 @@ test "an extra night that has passed may be sent again, but no other may be adde
     expect put_schedule(acme, ann, [], [1, 4]).status() == 200
     expect put_schedule(acme, ann, [], [1, 2, 4]).contains("extra_night_is_past")
     expect booked_days() == [1, 4]
+  })
+}
+
+// ## Hours
+
+fn put_hours(employer: scenarios.TestClient, fields: Str) -> Int {
+  employer.put("/workers/1/schedule", `{"rotations":[],"extra_nights":[]` + fields + "}").status()
+}
+
+fn saved_hours() -> (Int, Int) {
+  saved = manager().get("/workers/1/schedule")
+  (saved.int_at("check_in_hour"), saved.int_at("check_out_hour"))
+}
+
+test "a schedule's hours are whole and in range, and are 18 and 8 if they're left out" {
+  with_server(() => {
+    acme = new_employer("Acme")
+    _ = new_worker(acme, "Ann")
+    expect saved_hours() == (18, 8)
+    expect put_hours(acme, `,"check_in_hour":12,"check_out_hour":17`) == 200
+    expect saved_hours() == (12, 17)
+    expect put_hours(acme, `,"check_in_hour":23,"check_out_hour":4`) == 200
+
+    for hour in ["11", "24", "null"] { expect put_hours(acme, `,"check_in_hour":` + hour) == 400 }
+    for hour in ["3", "18", "8.5"] { expect put_hours(acme, `,"check_out_hour":` + hour) == 400 }
+    expect saved_hours() == (23, 4)
+
+    expect put_hours(acme, "") == 200
+    expect saved_hours() == (18, 8)
+  })
+}
+
+test "changed hours apply to open nights, and a new regular room keeps them" {
+  with_server(() => {
+    acme = new_employer("Acme")
+    ann = scenes.new_regular(acme, "Ann", scenes.new_room("A"), [stretch(1, 3)])
+    bo = new_worker(acme, "Bo")
+    _ = put_schedule(acme, bo, [stretch(1, 3)])
+
+    // Bo has no room, so his night of the 2nd is still open.
+    scenes.wait_for_time(2, "18:00")
+    for worker in [ann, bo] {
+      expect put_schedule(acme, worker, [stretch(1, 4)], check_in: 20, check_out: 5).status() == 200
+    }
+
+    expect scenes.assign(ann, scenes.new_room("B")).status() == 200
+    hours = test_db.rows("""
+      select string_agg(check_in_hour || '-' || check_out_hour, ' ' order by night) from booking
+      group by worker_id order by worker_id
+      """)
+    expect hours == [["18-8 18-8 20-5 20-5"], ["18-8 20-5 20-5 20-5"]]
   })
 }
