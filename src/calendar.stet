@@ -1,49 +1,107 @@
 // Who sleeps in one room, night by night. Every decision to give out a room is made from one of
 // these.
-import ./schedule { Night }
+import sql { Row }
+import ./schedule { CheckInHour, CheckOutHour, Night }
 
 pub type RoomId = Int
 pub type WorkerId = Int
 
-// How many nights a room stands empty between two different workers.
+// A worker, with the hours that they keep on a night.
+pub data Sleeper is Row {
+  worker_id: WorkerId,
+  check_in_hour: CheckInHour,
+  check_out_hour: CheckOutHour,
+}
+
 pub type CleaningNights = Int where 1 <= it <= 7
+pub type CleaningHours = Int where 1 <= it <= 12
+
+// How long a room stands empty between two different workers.
+pub type Cleaning = nights(CleaningNights) | hours(CleaningHours)
+
+// Nights that are further apart than this always leave time for it.
+pub fn Cleaning.reach(self) -> CleaningNights {
+  match self {
+    :nights(count) => count
+    :hours(_) => 1
+  }
+}
+
+// Whether it fits between the end of one worker's night and the start of another's.
+spec fn Cleaning.fits_between(
+  self,
+  leaver: Sleeper,
+  earlier: Int,
+  arriver: Sleeper,
+  later: Int,
+) -> Bool {
+  match self {
+    :nights(count) => later - earlier - 1 >= count
+    :hours(count) =>
+      (later * 24 + arriver.check_in_hour) - ((earlier + 1) * 24 + leaver.check_out_hour) >= count
+  }
+}
+
+// Whether `other`, who has the room on the night `taken`, keeps the worker out of it on `night`.
+spec fn Cleaning.keeps_out(self, worker: Sleeper, night: Int, other: Sleeper, taken: Int) -> Bool {
+  if taken == night { return other != worker }
+  other.worker_id != worker.worker_id
+    and not @fits_between(other, taken, worker, night)
+    and not @fits_between(worker, night, other, taken)
+}
+
+fn Cleaning.is_too_near(self, worker: Sleeper, night: Night, other: Sleeper, taken: Night) -> Bool {
+  claim result == @keeps_out(worker, night, other, taken)
+
+  if taken == night { return other != worker }
+  if other.worker_id == worker.worker_id or (taken - night).abs() > @reach() { return false }
+  match self {
+    :nights(_) => true
+    :hours(count) if taken < night => worker.check_in_hour - other.check_out_hour < count
+    :hours(count) => other.check_in_hour - worker.check_out_hour < count
+  }
+}
 
 // A night has one sleeper at most, since it's the Map's key.
 pub type Calendar {
   pub readonly room_id: RoomId,
-  pub readonly cleaning_nights: CleaningNights,
-  pub readonly sleepers: Map<Night, WorkerId>,
+  pub readonly cleaning: Cleaning,
+  pub readonly sleepers: Map<Night, Sleeper>,
 }
-  // There are enough empty nights between any two different workers.
+  // There's time to clean between any two different workers.
   claim every earlier, leaver in @sleepers {
     every later, arriver in @sleepers {
-      if earlier < later and leaver != arriver { later - earlier - 1 >= @cleaning_nights }
+      if earlier < later and leaver.worker_id != arriver.worker_id {
+        @cleaning.fits_between(leaver, earlier, arriver, later)
+      }
     }
   }
 
-pub fn Calendar.new(room_id: RoomId, cleaning_nights: CleaningNights) -> Calendar {
-  Calendar { room_id, cleaning_nights, sleepers: Map() }
+pub fn Calendar.new(room_id: RoomId, cleaning: Cleaning) -> Calendar {
+  Calendar { room_id, cleaning, sleepers: Map() }
 }
 
-// Whether someone else has the room on this night, or too near it for the room to be cleaned.
-pub spec fn Calendar.blocks(self, worker: WorkerId, night: Int) -> Bool {
-  any taken, sleeper in @sleepers {
-    sleeper != worker and night - @cleaning_nights <= taken <= night + @cleaning_nights
-  }
+// Whether someone else has the room on this night, or too near it for the room to be cleaned. Nor
+// can a worker book a night that they have again, with other hours.
+pub spec fn Calendar.blocks(self, worker: Sleeper, night: Int) -> Bool {
+  any taken, other in @sleepers { @cleaning.keeps_out(worker, night, other, taken) }
 }
 
-// Whether everyone who had a night in `earlier` still has it, in the same room.
+// Whether everyone who had a night in `earlier` still has it, with the same room and hours.
 pub spec fn Calendar.keeps_everyone_in(self, earlier: Calendar) -> Bool {
   @room_id == earlier.room_id
-    and @cleaning_nights == earlier.cleaning_nights
+    and @cleaning == earlier.cleaning
     and every night, sleeper in earlier.sleepers { @sleepers.get(night) == some(sleeper) }
 }
 
-pub fn Calendar.is_free_for(self, worker: WorkerId, night: Night) -> Bool {
+pub fn Calendar.is_free_for(self, worker: Sleeper, night: Night) -> Bool {
   claim result == not @blocks(worker, night)
 
-  for day in night - @cleaning_nights..night + @cleaning_nights + 1 {
-    if Night.of(day) is some(near) and @sleepers.get(near) is some(sleeper) and sleeper != worker {
+  reach = @cleaning.reach()
+  for day in night - reach..night + reach + 1 {
+    if Night.of(day) is some(near)
+        and @sleepers.get(near) is some(other)
+        and @cleaning.is_too_near(worker, night, other, near) {
       return false
     }
   }
@@ -52,20 +110,23 @@ pub fn Calendar.is_free_for(self, worker: WorkerId, night: Night) -> Bool {
 }
 
 // Those who keep the worker from having the room on this night, with each night that does so.
-pub fn Calendar.in_the_way(self, worker: WorkerId, night: Night) -> List<(WorkerId, Night)> {
-  claim every other: WorkerId {
+pub fn Calendar.in_the_way(self, worker: Sleeper, night: Night) -> List<(WorkerId, Night)> {
+  claim every id: WorkerId {
     every taken: Night {
-      result.has((other, taken))
-        == (other != worker
-          and @sleepers.get(taken) == some(other)
-          and night - @cleaning_nights <= taken <= night + @cleaning_nights)
+      result.has((id, taken))
+        == (@sleepers.get(taken) is some(other)
+          and other.worker_id == id
+          and @cleaning.keeps_out(worker, night, other, taken))
     }
   }
 
+  reach = @cleaning.reach()
   var found = List<(WorkerId, Night)>()
-  for day in night - @cleaning_nights..night + @cleaning_nights + 1 {
-    if Night.of(day) is some(near) and @sleepers.get(near) is some(sleeper) and sleeper != worker {
-      found.push((sleeper, near))
+  for day in night - reach..night + reach + 1 {
+    if Night.of(day) is some(near)
+        and @sleepers.get(near) is some(other)
+        and @cleaning.is_too_near(worker, night, other, near) {
+      found.push((other.worker_id, near))
     }
   }
 
@@ -73,14 +134,15 @@ pub fn Calendar.in_the_way(self, worker: WorkerId, night: Night) -> List<(Worker
 }
 
 // Whether the worker has the room the night before, and could have it on this one too.
-pub fn Calendar.can_stay_on(self, worker: WorkerId, night: Night) -> Bool {
+pub fn Calendar.can_stay_on(self, worker: Sleeper, night: Night) -> Bool {
   Night.of(night - 1) is some(before)
-    and @sleepers.get(before) == some(worker)
+    and @sleepers.get(before) is some(last)
+    and last.worker_id == worker.worker_id
     and @is_free_for(worker, night)
 }
 
 // Returns false if the room isn't free.
-pub fn Calendar.book(edit self, worker: WorkerId, night: Night) -> Bool {
+pub fn Calendar.book(edit self, worker: Sleeper, night: Night) -> Bool {
   claim result == not (old self).blocks(worker, night)
   claim every other: Night {
     @sleepers.get(other)

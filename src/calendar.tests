@@ -1,9 +1,9 @@
-const ann = 1
-const bo = 2
+const ann = Sleeper { worker_id: 1, check_in_hour: 18, check_out_hour: 8 }
+const bo = Sleeper { ..ann, worker_id: 2 }
 
 test "a room is closed to others on a worker's night, and for its cleaning nights on each side" {
   cleaning_nights: CleaningNights = each(1, 2, 7)
-  var calendar = Calendar(1, cleaning_nights)
+  var calendar = Calendar(1, :nights(cleaning_nights))
   expect calendar.book(ann, 20)
 
   for night in 20 - cleaning_nights..=20 + cleaning_nights { expect not calendar.book(bo, night) }
@@ -11,6 +11,21 @@ test "a room is closed to others on a worker's night, and for its cleaning night
 }
 
 test "a worker needs no cleaning between nights of their own" {
-  var calendar = Calendar(1, 3)
+  var calendar = Calendar(1, each(Cleaning.nights(3), Cleaning.hours(12)))
   expect calendar.book(ann, 5) and calendar.book(ann, 6) and calendar.book(ann, 8)
+}
+
+test "with cleaning hours, the next night is free just when the hours leave time" {
+  var calendar = Calendar(1, :hours(5))
+  expect calendar.book(ann, 20) and not calendar.book(bo, 20)
+  expect not calendar.book(Sleeper { ..bo, check_in_hour: 12 }, 21)
+  expect calendar.book(Sleeper { ..bo, check_in_hour: 13 }, 21)
+  expect not calendar.book(Sleeper { ..bo, check_out_hour: 14 }, 19)
+  expect calendar.book(Sleeper { ..bo, check_out_hour: 13 }, 19)
+}
+
+test "an empty night is enough for the longest cleaning hours" {
+  var calendar = Calendar(1, :hours(12))
+  expect calendar.book(Sleeper { ..ann, check_out_hour: 17 }, 20)
+  expect calendar.book(Sleeper { ..bo, check_in_hour: 12 }, 22)
 }

@@ -1,5 +1,5 @@
 // Chooses temporary rooms.
-import ./calendar { Calendar, RoomId, WorkerId }
+import ./calendar { Calendar, RoomId, Sleeper }
 import ./schedule { Night }
 
 // Whether `rooms`, which goes with `nights`, gives this room for this night.
@@ -8,7 +8,7 @@ spec fn is_lent(room_id: RoomId, night: Night, nights: [Night], rooms: [RoomId?]
 }
 
 // Books a room for each of the worker's nights, and returns it, or none where no room is free.
-pub fn lend(edit calendars: [Calendar], worker: WorkerId, nights: [Night]) -> List<RoomId?> {
+pub fn lend(edit calendars: [Calendar], worker: Sleeper, nights: [Night]) -> List<RoomId?> {
   claim result.size == nights.size
 
   // Nobody is put out of a room to make space.
@@ -57,7 +57,7 @@ pub fn lend(edit calendars: [Calendar], worker: WorkerId, nights: [Night]) -> Li
 // Returns the position of the room to give the worker for the first of `nights`. To save them from
 // moving, that's last night's room, or else the one that they can stay in the longest. A tie goes
 // to the one that's listed first.
-fn best_room(calendars: [Calendar], worker: WorkerId, nights: [Night]) -> Size? {
+fn best_room(calendars: [Calendar], worker: Sleeper, nights: [Night]) -> Size? {
   require not nights.is_empty()
   claim match result {
     some(i) => i < calendars.size and not calendars[i].blocks(worker, nights[0])
@@ -77,7 +77,7 @@ fn best_room(calendars: [Calendar], worker: WorkerId, nights: [Night]) -> Size? 
 }
 
 // Counts how many of `nights` the worker could have this room for, until their first night away.
-fn longest_stay(calendar: Calendar, worker: WorkerId, nights: [Night]) -> Size {
+fn longest_stay(calendar: Calendar, worker: Sleeper, nights: [Night]) -> Size {
   claim if not nights.is_empty() { (result == 0) == calendar.blocks(worker, nights[0]) }
 
   for at, night in nights {

@@ -1,12 +1,12 @@
-const guest = 1
-const regular = 2
+const guest = Sleeper { worker_id: 1, check_in_hour: 18, check_out_hour: 8 }
+const regular = Sleeper { ..guest, worker_id: 2 }
 
 // Each room is drawn with a character for each night from 0: `g` for the guest and `r` for its
 // regular. The result has the number of the room for each of `nights`, or `?`.
 fn lent(rooms: [Str], nights: [Night]) -> Text {
   var calendars = List<Calendar>()
   for room_id, chart in rooms {
-    var calendar = Calendar(room_id, 1)
+    var calendar = Calendar(room_id, :nights(1))
     for night, mark in chart.bytes {
       if mark != '.' {
         expect calendar.book(if mark == 'g' { guest } else { regular }, night)

@@ -6,10 +6,10 @@ import time { Date }
 import server/db { Tx }
 import server/http
 import ./access { Bookings, Room, Turn }
-import ./calendar { Calendar, RoomId, WorkerId }
+import ./calendar { Calendar, RoomId, Sleeper, WorkerId }
 import ./lending
 import ./returning { Displaced }
-import ./schedule { CheckInHour, CheckOutHour, Night, Schedule }
+import ./schedule { Night, Schedule }
 
 // For the routes that call this module. A search for temporary rooms may load two years of every
 // room's calendar. Changes take turns, so only one request uses this much at a time.
@@ -21,6 +21,15 @@ pub data Subject is Row {
   employer_id: Int,
   regular_room_id: RoomId?,
   schedule: json.AsText<Schedule>,
+}
+
+// All of a worker's open nights have their schedule's hours.
+fn Subject.sleeper(self) -> Sleeper {
+  Sleeper {
+    worker_id: @id,
+    check_in_hour: @schedule.value.check_in_hour,
+    check_out_hour: @schedule.value.check_out_hour,
+  }
 }
 
 // Books the worker's new schedule from tonight on. Nights that were already booked aren't booked
@@ -83,7 +92,7 @@ fn book_regular_room(
   var calendar = load_calendar(edit tx, turn, room_id, nights)
   var booked = List<Night>(), collisions = List<Night>()
   for night in nights {
-    if calendar.book(worker.id, night) { booked.push(night) } else { collisions.push(night) }
+    if calendar.book(worker.sleeper(), night) { booked.push(night) } else { collisions.push(night) }
   }
 
   insert_bookings(edit tx, turn, worker, booked, _ => room_id)
@@ -95,7 +104,7 @@ fn book_temporary_rooms(edit tx: Tx, turn: Turn, worker: Subject, nights: [Night
 
   rooms = load_rooms_to_lend(edit tx, turn, access.rooms())
   var calendars = load_calendars(edit tx, turn, rooms, nights)
-  lent = lending.lend(edit calendars, worker.id, nights)
+  lent = lending.lend(edit calendars, worker.sleeper(), nights)
   insert_bookings(edit tx, turn, worker, nights, at => lent[at])
 }
 
@@ -129,9 +138,9 @@ pub fn offer_to_waiting(edit tx: Tx, turn: Turn, room_ids: [RoomId]) {
   rooms = load_rooms_to_lend(edit tx, turn, access.rooms().where("id = any({room_ids})"))
   var calendars = load_calendars(edit tx, turn, rooms, waiting.map(booking => booking.night))
   var moves = Map<RoomId, List<Int>>()
-  for bookings in waiting.chunks_by(booking => booking.worker_id) {
+  for bookings in waiting.chunks_by(booking => booking.worker) {
     nights = bookings.map(booking => booking.night)
-    for at, lent in lending.lend(edit calendars, bookings[0].worker_id, nights) {
+    for at, lent in lending.lend(edit calendars, bookings[0].worker, nights) {
       if lent is some(room_id) { moves.get_or_insert(room_id, []).push(bookings[at].id) }
     }
   }
@@ -143,6 +152,7 @@ pub fn offer_to_waiting(edit tx: Tx, turn: Turn, room_ids: [RoomId]) {
 
 // A booking's night, as a Night.
 const night_number: Sql = "(night - date '1970-01-01')"
+const sleeper_columns: Sql = "worker_id, check_in_hour, check_out_hour"
 
 fn dates(nights: [Night]) -> List<Date> { nights.map(night => Date.from_day_number(night)) }
 
@@ -176,7 +186,7 @@ fn load_rooms_to_lend(edit tx: Tx, turn: Turn, rooms: sql.Rows<Room>) -> List<Ro
 // The collisions that have no room.
 fn load_waiting(edit tx: Tx, turn: Turn) -> List<Displaced> {
   tx.all<Displaced>("""
-    select id, worker_id, {night_number} as night, regular_room_id, room_id
+    select id, {sleeper_columns}, {night_number} as night, regular_room_id, room_id
     from {access.bookings_for_planner(turn)}
     where room_id is distinct from regular_room_id and night >= {turn.now.tonight}
       and room_id is null and regular_room_id is not null
@@ -214,7 +224,7 @@ fn load_candidates(edit tx: Tx, turn: Turn, freed: [RoomId]) -> List<Displaced> 
             and hopeful.night between guest.night - lent.cleaning_nights
               and guest.night + lent.cleaning_nights
           offset 0) held_up)
-    select id, worker_id, {night_number} as night, regular_room_id, room_id
+    select id, {sleeper_columns}, {night_number} as night, regular_room_id, room_id
     from candidate where regular_room_id is not null order by id
     """)
 }
@@ -226,10 +236,8 @@ fn move_bookings(edit tx: Tx, turn: Turn, ids: [Int], room_id: RoomId) {
 
 data NewBooking is Row {
   employer_id: Int,
-  worker_id: WorkerId,
+  worker: Sleeper,
   night: Date,
-  check_in_hour: CheckInHour,
-  check_out_hour: CheckOutHour,
   regular_room_id: RoomId?,
   room_id: RoomId?,
 }
@@ -244,10 +252,8 @@ fn insert_bookings(
 ) {
   bookings = List.filled_by(nights.size, at => NewBooking {
     employer_id: worker.employer_id,
-    worker_id: worker.id,
+    worker: worker.sleeper(),
     night: Date.from_day_number(nights[at]),
-    check_in_hour: worker.schedule.value.check_in_hour,
-    check_out_hour: worker.schedule.value.check_out_hour,
     regular_room_id: worker.regular_room_id,
     room_id: room_at(at),
   })
@@ -255,8 +261,8 @@ fn insert_bookings(
   _ = tx.insert_all(access.bookings_for_planner(turn), bookings)
 }
 
-// The two lists are in the same order.
-data Sleepers is Row { room_id: RoomId?, nights: List<Night>, workers: List<WorkerId> }
+// The nights that one worker has in one room, with the same hours.
+data Sleepers is Row { room_id: RoomId?, worker: Sleeper, nights: List<Night> }
 
 // Each calendar has just the bookings that could block one of `nights`, so book no others in it.
 // They're in the order of `rooms`.
@@ -268,18 +274,18 @@ fn load_calendars(edit tx: Tx, turn: Turn, rooms: [Room], nights: [Night]) -> Li
   }
 
   var calendars =
-    Map.of(rooms, room => (room.id.value, Calendar(room.id.value, room.cleaning_nights)))
+    Map.of(rooms, room => (room.id.value, Calendar(room.id.value, :nights(room.cleaning_nights))))
   found = tx.all<Sleepers>("""
-    select room_id, array_agg({night_number}) as nights, array_agg(worker_id) as workers
+    select room_id, {sleeper_columns}, array_agg({night_number}) as nights
     from {access.bookings_for_planner(turn)}
     where room_id = any({calendars.keys()}) and night = any({dates(nearby.keys())}::date[])
-    group by room_id
+    group by room_id, {sleeper_columns}
     """)
   for sleepers in found {
     edit calendar = calendars.get(sleepers.room_id else panic("only rooms were asked for"))
       else panic("only these rooms were asked for")
-    for i, night in sleepers.nights {
-      if not calendar.book(sleepers.workers[i], night) { panic("the database keeps workers apart") }
+    for night in sleepers.nights {
+      if not calendar.book(sleepers.worker, night) { panic("the database keeps workers apart") }
     }
   }
 

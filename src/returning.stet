@@ -3,13 +3,13 @@
 // A guest who's in the way may be going back too, and two workers may each be in the other's room.
 // So a booking goes back together with all those that it's waiting for, or not at all.
 import sql { Row }
-import ./calendar { Calendar, RoomId, WorkerId }
+import ./calendar { Calendar, RoomId, Sleeper, WorkerId }
 import ./schedule { Night }
 
 // An open night that a worker is to spend in a temporary room, or in none.
 pub data Displaced {
   id: Int,
-  worker_id: WorkerId,
+  worker: Sleeper,
   night: Night,
   regular_room_id: RoomId,
   room_id: RoomId?,
@@ -21,8 +21,7 @@ pub Displaced is Row
 // tried first. `calendars` has their regular rooms, and anyone there who isn't listed stays.
 pub fn choose(calendars: [Calendar], displaced: [Displaced]) -> List<Displaced> {
   var queue = Queue(calendars, displaced)
-  var arrivals =
-    Map.of(calendars, room => (room.room_id, Calendar(room.room_id, room.cleaning_nights)))
+  var arrivals = Map.of(calendars, room => (room.room_id, Calendar(room.room_id, room.cleaning)))
   var chosen = List<Displaced>()
   for first in 0..displaced.size {
     if queue.is_decided[first] { continue }
@@ -48,7 +47,7 @@ fn book_all(edit arrivals: Map<RoomId, Calendar>, bookings: [Displaced]) -> Bool
       copy (arrivals.get(booking.regular_room_id) else panic("each regular room has a calendar"))
     })
 
-    if not room.book(booking.worker_id, booking.night) { return false }
+    if not room.book(booking.worker, booking.night) { return false }
   }
 
   for room_id, room in trial { arrivals[room_id] = room }
@@ -62,7 +61,7 @@ type Queue { waits_for: List<List<Size>>, holds_up: List<List<Size>>, is_decided
 fn Queue.new(calendars: [Calendar], displaced: [Displaced]) -> Queue {
   rooms = Map.of_pairs(List.filled_by(calendars.size, at => (calendars[at].room_id, at)))
   var positions = Map<(WorkerId, Night), Size>()
-  for at, booking in displaced { positions[(booking.worker_id, booking.night)] = at }
+  for at, booking in displaced { positions[(booking.worker.worker_id, booking.night)] = at }
 
   var queue = Queue {
     waits_for: List.filled(displaced.size, []),
@@ -73,7 +72,7 @@ fn Queue.new(calendars: [Calendar], displaced: [Displaced]) -> Queue {
   var blocked = List<Size>()
   for at, booking in displaced {
     room = rooms.get(booking.regular_room_id) else panic("each regular room has a calendar")
-    for sleeper in calendars[room].in_the_way(booking.worker_id, booking.night) {
+    for sleeper in calendars[room].in_the_way(booking.worker, booking.night) {
       if positions.get(sleeper) is some(guest) {
         queue.waits_for[at].push(guest)
         queue.holds_up[guest].push(at)

@@ -1,11 +1,12 @@
 import random
+import ./calendar { Cleaning }
 
-// Everyone's nights, in three rooms that need 1, 1 and 2 nights of cleaning.
+// Everyone's nights, in three rooms.
 data Camp { calendars: List<Calendar>, at_home: List<Displaced>, displaced: List<Displaced> }
 
-fn draw_camp(edit rng: random.Rng) -> Camp {
+fn draw_camp(edit rng: random.Rng, cleanings: [Cleaning]) -> Camp {
   var camp = Camp {
-    calendars: [Calendar(0, 1), Calendar(1, 1), Calendar(2, 2)],
+    calendars: List.filled_by(3, room => Calendar(room, cleanings[room])),
     at_home: [],
     displaced: [],
   }
@@ -15,14 +16,14 @@ fn draw_camp(edit rng: random.Rng) -> Camp {
     (worker_id, night, room) = (rng.below(5), rng.below(8), rng.below(3))
     if not booked.add((worker_id, night)) { continue }
 
-    room_id: RoomId? = if camp.calendars[room].book(worker_id, night) { room } else { none }
-    booking = Displaced {
-      id: booked.size,
+    worker = Sleeper {
       worker_id,
-      night,
-      regular_room_id: worker_id % 3,
-      room_id,
+      check_in_hour: 12 + rng.below(12),
+      check_out_hour: 4 + rng.below(14),
     }
+
+    room_id: RoomId? = if camp.calendars[room].book(worker, night) { room } else { none }
+    booking = Displaced { id: booked.size, worker, night, regular_room_id: worker_id % 3, room_id }
 
     if room_id == worker_id % 3 { camp.at_home.push(booking) } else { camp.displaced.push(booking) }
   }
@@ -43,8 +44,14 @@ fn Camp.has_space_for(self, group: [Displaced]) -> Bool {
   everyone.all(one => everyone.all(other => {
     room = one.room_id else return true
     other.room_id != room
-      or other.worker_id == one.worker_id
-      or (other.night - one.night).abs() > @calendars[room].cleaning_nights
+      or other.worker.worker_id == one.worker.worker_id
+      or other.night < one.night
+      or match @calendars[room].cleaning {
+        :nights(count) => other.night - one.night > count
+        :hours(count) => other.night - one.night > 1
+          or other.night - one.night == 1
+            and other.worker.check_in_hour >= one.worker.check_out_hour + count
+      }
   }))
 }
 
@@ -57,7 +64,9 @@ fn groups_of(bookings: [Displaced]) -> List<List<Displaced>> {
 
 test "of all the groups that could go back, the one with the earliest bookings does" (seed: u64) {
   var rng = random.new(seed)
-  camp = draw_camp(edit rng)
+  cleanings: List<Cleaning> =
+    each([:nights(1), :nights(1), :nights(2)], [:hours(4), :hours(10), :nights(1)])
+  camp = draw_camp(edit rng, cleanings)
   best = groups_of(camp.displaced).first_where(group => camp.has_space_for(group))
     else panic("everyone can stay where they are")
   expect choose(camp.calendars, camp.displaced).sorted_by(booking => booking.id) == best
