@@ -11,7 +11,7 @@ import server/http { MaybeStaff, SignedIn, Staff }
 import server/row_ids { Id }
 import server/tables
 import server/verbs
-import ./calendar { CleaningNights }
+import ./calendar { Cleaning, CleaningHours, CleaningNights }
 import ./clock { Now }
 
 // ## Callers
@@ -82,7 +82,20 @@ pub fn visible_employers(viewer: Viewer) -> sql.Rows<Employers> {
 // ## Rooms
 
 pub type Rooms {}
-pub data Room is Json, Row { id: Id<Rooms>, name: Text, cleaning_nights: CleaningNights }
+
+pub data Room is Row {
+  id: Id<Rooms>,
+  name: Text,
+  cleaning_nights: CleaningNights?,
+  cleaning_hours: CleaningHours?,
+}
+
+pub Room is Json { writes_null = true }
+
+pub fn Room.cleaning(self) -> Cleaning {
+  if @cleaning_hours is some(hours) { return :hours(hours) }
+  :nights(@cleaning_nights else panic("the database gives a room one or the other"))
+}
 
 Rooms is tables.Unowned {
   name = "room"
@@ -164,6 +177,20 @@ pub fn visible_bookings(viewer: Viewer) -> sql.Rows<Bookings> {
 pub fn is_open(now: Now) -> sql.Where<Bookings> {
   "night >= {now.tonight} and (room_id is null or night > {now.last_evening})"
 }
+
+// Whether `booking` and `other` can't both have `room`, which are three of a statement's rows. It's
+// calendar.stet's rule, written so that an index by night can find `other`.
+pub const are_too_near: Sql = """
+  (other.worker_id <> booking.worker_id
+    and other.night between booking.night - coalesce(room.cleaning_nights, 1)
+      and booking.night + coalesce(room.cleaning_nights, 1)
+    and case
+      when room.cleaning_hours is null or other.night = booking.night then true
+      when other.night < booking.night
+        then booking.check_in_hour - other.check_out_hour < room.cleaning_hours
+      else other.check_in_hour - booking.check_out_hour < room.cleaning_hours
+    end)
+  """
 
 // Whoever has this is the only one changing bookings, across all copies of the server, until their
 // transaction ends.

@@ -39,17 +39,15 @@ fn collisions(
 ) -> sql.Rows<Collision> {
   """
     select booking.night, booking.worker_id, worker.name as worker,
-      regular.id as regular_room_id, regular.name as regular_room,
+      room.id as regular_room_id, room.name as regular_room,
       lent.id as temporary_room_id, lent.name as temporary_room,
       array(
         select distinct other.worker_id from {bookings} other
-        where other.room_id = regular.id and other.worker_id <> booking.worker_id
-          and other.night between booking.night - regular.cleaning_nights
-            and booking.night + regular.cleaning_nights
+        where other.room_id = room.id and {access.are_too_near}
         order by 1) as kept_by
     from {bookings}
       join {workers} on worker.id = booking.worker_id
-      join {access.rooms()} regular on regular.id = booking.regular_room_id
+      join {access.rooms()} on room.id = booking.regular_room_id
       left join {access.rooms()} lent on lent.id = booking.room_id
     where booking.room_id is distinct from booking.regular_room_id and booking.night >= {tonight}
     """

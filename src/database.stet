@@ -11,6 +11,23 @@ const leaves_cleaning_gap: Literal = """
       and other.night between new.night - room.cleaning_nights and new.night + room.cleaning_nights)
   """
 
+// This replaces it, and is part of two steps too. A booking may take new hours and then leave its
+// room to someone else in the same change, so it's only judged in the room where it ends up.
+const leaves_cleaning_time: Literal = """
+  not exists (
+    select 1 from room join booking other on other.room_id = room.id
+    where room.id = new.room_id and other.worker_id <> new.worker_id
+      and other.night between new.night - coalesce(room.cleaning_nights, 1)
+        and new.night + coalesce(room.cleaning_nights, 1)
+      and case
+        when room.cleaning_hours is null or other.night = new.night then true
+        when other.night < new.night then new.check_in_hour - other.check_out_hour < room.cleaning_hours
+        else other.check_in_hour - new.check_out_hour < room.cleaning_hours
+      end
+      and exists (
+        select 1 from booking latest where latest.room_id = room.id and latest.id = new.id))
+  """
+
 // From 18:00 on its own date, a night that has a room is closed. This is part of two steps too.
 const is_not_closed: Literal = """
   old.room_id is null or (now() at time zone 'America/Edmonton') < old.night + time '18:00'
@@ -227,5 +244,18 @@ pub Migrations is db.Schema {
         """,
     ),
     db_rules.drop("nobody_is_put_out"),
+    db.step(
+      "give_rooms_cleaning_hours",
+      """
+        alter table room
+          alter cleaning_nights drop not null,
+          add cleaning_hours integer check (cleaning_hours between 1 and 12),
+          add constraint one_kind_of_cleaning check (num_nonnulls(cleaning_nights, cleaning_hours) = 1)
+        """,
+    ),
+    db_rules.on_insert("new_booking_leaves_cleaning_gap_2", "booking", leaves_cleaning_time),
+    db_rules.on_update("moved_booking_leaves_cleaning_gap_2", "booking", leaves_cleaning_time),
+    db_rules.drop("new_booking_leaves_cleaning_gap"),
+    db_rules.drop("moved_booking_leaves_cleaning_gap"),
   ]
 }

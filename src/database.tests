@@ -54,6 +54,33 @@ test "the database refuses a second worker in a room, or one too soon after anot
   })
 }
 
+fn insert_in_room_3(worker: Int, day: Int, check_in: Int, check_out: Int) -> Sql {
+  """
+    insert into booking (employer_id, worker_id, night, room_id, check_in_hour, check_out_hour)
+    values (1, {worker}, {scenes.march(day)}, 3, {check_in}, {check_out})
+    """
+}
+
+test "the database gives a room its cleaning hours on each side of a night" {
+  with_camp(() => {
+    _ = scenes.new_same_day_room("C", 6)
+    run_sql(insert_in_room_3(1, 10, 18, 8))
+    expect is_refused_by("new_booking_leaves_cleaning_gap", insert_in_room_3(2, 11, 13, 4))
+    expect is_refused_by("new_booking_leaves_cleaning_gap", insert_in_room_3(2, 9, 23, 13))
+    run_transaction([insert_in_room_3(2, 11, 14, 17), insert_in_room_3(2, 9, 12, 12)])
+
+    later = [schedule_check_out_at(9, worker: 1), check_out_at(9, 1, day: 10)]
+    expect is_transaction_refused_by("moved_booking_leaves_cleaning_gap", later)
+  })
+}
+
+test "the database refuses a room with both kinds of cleaning, or neither" {
+  with_camp(() => {
+    expect is_refused_by("one_kind_of_cleaning", "update room set cleaning_hours = 4")
+    expect is_refused_by("one_kind_of_cleaning", "insert into room (name) values ('C')")
+  })
+}
+
 test "the database refuses to put a worker out of a room" {
   with_camp(() => {
     expect is_refused_by("nobody_is_put_out", move(1, 4, room: 2))

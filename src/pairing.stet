@@ -42,17 +42,19 @@ fn fits(manager: Manager, now: Now) -> sql.Rows<Fit> {
     from {access.workers_for_manager(manager)}, {access.rooms()}
     where not exists (
       select 1 from (
-        select held.worker_id, held.night from {bookings} held
-        where held.room_id = room.id and held.night >= {now.tonight}::date - room.cleaning_nights
+        select held.worker_id, held.night, held.check_in_hour, held.check_out_hour
+        from {bookings} held
+        where held.room_id = room.id
+          and held.night >= {now.tonight}::date - coalesce(room.cleaning_nights, 1)
         union all
-        select owed.worker_id, owed.night from {open} owed
+        select owed.worker_id, owed.night, owed.check_in_hour, owed.check_out_hour
+        from {open} owed
         where owed.regular_room_id = room.id
-          and owed.room_id is distinct from owed.regular_room_id) other
-      where other.worker_id <> worker.id and exists (
-        select 1 from {open} own
-        where own.employer_id = worker.employer_id and own.worker_id = worker.id
-          and own.night between other.night - room.cleaning_nights
-            and other.night + room.cleaning_nights))
+          and owed.room_id is distinct from owed.regular_room_id) booking
+      where booking.worker_id <> worker.id and exists (
+        select 1 from {open} other
+        where other.employer_id = worker.employer_id and other.worker_id = worker.id
+          and {access.are_too_near}))
     """
 }
 

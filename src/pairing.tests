@@ -40,6 +40,42 @@ test "opposite rotations are paired, if they leave time for cleaning" {
   })
 }
 
+test "two crews on 14 on and 14 off share a room that's cleaned in hours, but not one that takes a night" {
+  with_server(() => {
+    (acme, a, b) = (new_employer("Acme", "185.00"), scenes.new_same_day_room("A"), new_room("B"))
+    _ = new_regular(acme, "Ann", a, [rotation(1, 306, 14, 14)])
+    _ = new_regular(new_employer("Bolt"), "Cy", b, [rotation(1, 306, 14, 14)])
+    bo = newcomer(acme, rotation(15, 306, 14, 14))
+
+    expect listed_ids("/workers/{bo}/compatible-rooms") == [a]
+    expect listed_ids("/rooms/{a}/compatible-workers") == [bo]
+    expect listed_ids("/rooms/{b}/compatible-workers") == []
+    refused = assign(bo, b)
+    expect refused.status() == 409 and refused.contains("incompatible")
+    expect assign(bo, a).int_at("collisions.size") == 0
+
+    scenes.let_pass(24h * 32)
+    bill = acme.get("/employers/1/bills/2027-03")
+    expect (bill.int_at("lines.0.nights"), bill.int_at("lines.1.nights")) == (17, 14)
+    expect bill.json_at("total") == "5735.00"
+  })
+}
+
+test "compatibility goes by the hours at both ends of a stay" {
+  with_server(() => {
+    (acme, room) = (new_employer("Acme"), scenes.new_same_day_room("A", 6))
+    _ = new_regular(acme, "Ann", room, [stretch(1, 1), stretch(3, 3)])
+    (exact, early, late) = (new_worker(acme, "Bo"), new_worker(acme, "Cy"), new_worker(acme, "Di"))
+    _ = put_schedule(acme, exact, [], [2], check_in: 14, check_out: 12)
+    _ = put_schedule(acme, early, [], [2], check_in: 13, check_out: 12)
+    _ = put_schedule(acme, late, [], [2], check_in: 14, check_out: 13)
+
+    expect listed_ids("/rooms/{room}/compatible-workers") == [exact]
+    expect [exact, early, late].map(id => listed_ids("/workers/{id}/compatible-rooms").size)
+      == [1, 0, 0]
+  })
+}
+
 test "rotations of different lengths aren't paired if they drift into each other months later" {
   with_server(() => {
     (acme, room) = (new_employer("Acme"), new_room("A"))

@@ -211,18 +211,14 @@ fn load_candidates(edit tx: Tx, turn: Turn, freed: [RoomId]) -> List<Displaced> 
       where booking.room_id is distinct from booking.regular_room_id
         and 0 = (
           select count(*) filter (where other.room_id = other.regular_room_id) from {bookings} other
-          where other.room_id = room.id and other.worker_id <> booking.worker_id
-            and other.night between booking.night - room.cleaning_nights
-              and booking.night + room.cleaning_nights)),
+          where other.room_id = room.id and {access.are_too_near})),
     candidate as (
       select * from hopeful where regular_room_id = any({freed})
       union
-      select held_up.* from candidate guest join {access.rooms()} lent on lent.id = guest.room_id,
+      select held_up.* from candidate booking join {access.rooms()} on room.id = booking.room_id,
         lateral (
-          select * from hopeful
-          where hopeful.regular_room_id = lent.id
-            and hopeful.night between guest.night - lent.cleaning_nights
-              and guest.night + lent.cleaning_nights
+          select * from hopeful other
+          where other.regular_room_id = room.id and {access.are_too_near}
           offset 0) held_up)
     select id, {sleeper_columns}, {night_number} as night, regular_room_id, room_id
     from candidate where regular_room_id is not null order by id
@@ -267,14 +263,13 @@ data Sleepers is Row { room_id: RoomId?, worker: Sleeper, nights: List<Night> }
 // Each calendar has just the bookings that could block one of `nights`, so book no others in it.
 // They're in the order of `rooms`.
 fn load_calendars(edit tx: Tx, turn: Turn, rooms: [Room], nights: [Night]) -> List<Calendar> {
-  reach = rooms.map(room => room.cleaning_nights).max() else return []
+  reach = rooms.map(room => room.cleaning().reach()).max() else return []
   var nearby = Set<Night>()
   for night in nights {
     for near in night - reach..=night + reach { nearby.add(near) }
   }
 
-  var calendars =
-    Map.of(rooms, room => (room.id.value, Calendar(room.id.value, :nights(room.cleaning_nights))))
+  var calendars = Map.of(rooms, room => (room.id.value, Calendar(room.id.value, room.cleaning())))
   found = tx.all<Sleepers>("""
     select room_id, {sleeper_columns}, array_agg({night_number}) as nights
     from {access.bookings_for_planner(turn)}

@@ -9,7 +9,7 @@ import server/owned
 import server/row
 import server/verbs { Verbs }
 import ./access { Manager, Room }
-import ./calendar { CleaningNights, RoomId, WorkerId }
+import ./calendar { CleaningHours, CleaningNights, RoomId, WorkerId }
 import ./planner
 
 pub fn add_routes(edit router: http.Router<Text>) {
@@ -20,13 +20,28 @@ pub fn add_routes(edit router: http.Router<Text>) {
 
 type RoomName = Text where 1 <= it.char_count() <= 100 and not unicode.trim(it).is_empty()
 
-data NewRoom is Json { name: RoomName, cleaning_nights: CleaningNights = 1 }
+data NewRoom is Json {
+  name: RoomName,
+  cleaning_nights: CleaningNights?,
+  cleaning_hours: CleaningHours?,
+}
 
 fn add_room(manager: Manager, edit tx: Tx, new: NewRoom) -> Created<Room> {
+  error.check(
+    new.cleaning_nights is none or new.cleaning_hours is none,
+    "Give cleaning_nights or cleaning_hours, but not both.",
+  )
+  nights: CleaningNights? = if new.cleaning_hours is none {
+    new.cleaning_nights else 1
+  } else {
+    none
+  }
+
   turn = access.take_turn(edit tx)
   rooms = access.rooms_for_manager(manager)
   room = tx.execute_one<Room>("""
-    insert into {rooms} (name, cleaning_nights) values ({new.name}, {new.cleaning_nights})
+    insert into {rooms} (name, cleaning_nights, cleaning_hours)
+    values ({new.name}, {nights}, {new.cleaning_hours})
     on conflict (name) do nothing returning *
     """)
     else fail name_taken()
@@ -68,18 +83,21 @@ fn is_used(manager: Manager, edit tx: Tx, id: RoomId) -> Bool {
     """))
 }
 
-pub data ListedRoom is Json, Row {
+pub data ListedRoom is Row {
   id: RoomId,
   name: Text,
-  cleaning_nights: CleaningNights,
+  cleaning_nights: CleaningNights?,
+  cleaning_hours: CleaningHours?,
   regulars: List<WorkerId>,
   is_empty: Bool,  // It's nobody's regular room, though it may have guests.
 }
 
+pub ListedRoom is Json { writes_null = true }
+
 pub fn with_regulars(manager: Manager) -> sql.Rows<ListedRoom> {
   workers = access.workers_for_manager(manager)
   """
-    select room.id, room.name, room.cleaning_nights,
+    select room.id, room.name, room.cleaning_nights, room.cleaning_hours,
       array(select worker.id from {workers} where worker.regular_room_id = room.id order by 1) as regulars,
       not exists (select 1 from {workers} where worker.regular_room_id = room.id) as is_empty
     from {access.rooms()}

@@ -20,6 +20,34 @@ test "the manager adds rooms, each with its own name and at least one cleaning n
   })
 }
 
+const bad_cleanings: List<Text> = [
+  `"cleaning_hours":0`,
+  `"cleaning_hours":13`,
+  `"cleaning_hours":4.5`,
+  `"cleaning_nights":8`,
+  `"cleaning_hours":4,"cleaning_nights":1`,
+]
+
+test "a room has cleaning nights or cleaning hours, and shows both" {
+  with_server(() => {
+    for bad in bad_cleanings {
+      expect manager().post("/rooms", `{"name":"A",` + bad + "}").status() == 400
+    }
+
+    expect manager().post("/rooms", `{"name":"A","cleaning_hours":12}`).body
+      == `{"id":1,"name":"A","cleaning_nights":null,"cleaning_hours":12}`
+    expect manager().post("/rooms", `{"name":"B"}`).body
+      == `{"id":2,"name":"B","cleaning_nights":1,"cleaning_hours":null}`
+
+    ann = scenes.new_worker(new_employer("Acme"), "Ann")
+    for path in ["/rooms", "/workers/{ann}/compatible-rooms"] {
+      expect manager().get(path).json_at("items")
+        == `[{"id":1,"name":"A","cleaning_nights":null,"cleaning_hours":12,"regulars":[],"is_empty":true},`
+          + `{"id":2,"name":"B","cleaning_nights":1,"cleaning_hours":null,"regulars":[],"is_empty":true}]`
+    }
+  })
+}
+
 // ## Names
 
 fn add(name: Str) -> Reply {

@@ -108,6 +108,11 @@ pub fn new_room(name: Str, cleaning_nights: Int = 1) -> Int {
   manager().post("/rooms", body).int_at("id")
 }
 
+pub fn new_same_day_room(name: Str, cleaning_hours: Int = 4) -> Int {
+  body = json.object().text("name", name).int("cleaning_hours", cleaning_hours).finish()
+  manager().post("/rooms", body).int_at("id")
+}
+
 pub fn assign(worker: Int, room: Int, allow_collisions: Bool = false) -> Reply {
   body = json.object().int("room_id", room).put("allow_collisions", allow_collisions).finish()
   manager().put("/workers/{worker}/room", body)
