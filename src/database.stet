@@ -257,5 +257,30 @@ pub Migrations is db.Schema {
     db_rules.on_update("moved_booking_leaves_cleaning_gap_2", "booking", leaves_cleaning_time),
     db_rules.drop("new_booking_leaves_cleaning_gap"),
     db_rules.drop("moved_booking_leaves_cleaning_gap"),
+    // Now a booking may also go if it has a room, and its own worker's hours have changed.
+    db_rules.on_delete(
+      "only_own_change_drops_booking_2",
+      "booking",
+      """
+        (old.regular_room_id is null and old.room_id is null) or not exists (
+          select 1 from worker
+          where worker.id = old.worker_id
+            and worker.regular_room_id is not distinct from old.regular_room_id
+            and (old.room_id is null
+              or old.check_in_hour = coalesce((worker.schedule ->> 'check_in_hour')::int, 18)
+                and old.check_out_hour = coalesce((worker.schedule ->> 'check_out_hour')::int, 8))
+            and (worker.schedule -> 'extra_nights' @> to_jsonb(old.night) or exists (
+              select 1 from (
+                select regexp_replace(saved.first_night, '^0000(.*)', '0001\\1 BC')::date as first_night,
+                  regexp_replace(saved.last_night, '^0000(.*)', '0001\\1 BC')::date as last_night,
+                  saved.nights_on, saved.nights_on + saved.nights_off as cycle
+                from jsonb_to_recordset(worker.schedule -> 'rotations')
+                  as saved (first_night text, last_night text, nights_on int, nights_off int)
+                ) rotation
+              where old.night between rotation.first_night and rotation.last_night
+                and (old.night - rotation.first_night) % rotation.cycle < rotation.nights_on)))
+        """,
+    ),
+    db_rules.drop("only_own_change_drops_booking"),
   ]
 }

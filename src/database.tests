@@ -148,6 +148,16 @@ test "only a change to a worker's own schedule or regular room lets a booking go
   })
 }
 
+test "a worker's new hours only let their own bookings go, and only those that have a room" {
+  with_camp(() => {
+    for lost in [drop(1, 4), drop(2, 5)] {
+      expect is_transaction_refused_by(drop_rule, [schedule_check_out_at(9, worker: 2), lost])
+    }
+
+    run_transaction([schedule_check_out_at(9, worker: 1), drop(1, 4)])
+  })
+}
+
 // The rule works out a schedule's nights in SQL, so this compares it with the server's own answer.
 test "the database keeps just the nights that a schedule has" {
   // Postgres has no year 0, but a rotation may begin then.

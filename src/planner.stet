@@ -32,25 +32,16 @@ fn Subject.sleeper(self) -> Sleeper {
   }
 }
 
-// Books the worker's new schedule from tonight on. Nights that were already booked aren't booked
-// again, so the worker keeps their rooms. A closed night stays, whether it's wanted or not.
+// Books the worker's new schedule from tonight on. Nights that were already booked keep their
+// rooms, unless new hours don't fit there. A closed night stays, whether it's wanted or not.
 pub fn reschedule(edit tx: Tx, turn: Turn, worker: Subject) {
   wanted = worker.schedule.value.upcoming_nights(turn.now.tonight.day_number())
   upcoming = upcoming_bookings(turn, worker)
-  booked = Set.of(tx.all<Night>("select {night_number} from {upcoming}"))
   open = upcoming.where(access.is_open(turn.now))
-  freed = release(edit tx, open.where("night <> all({dates(wanted)}::date[])"))
-  change_hours(edit tx, open, worker.schedule.value)
+  var freed = release(edit tx, open.where("night <> all({dates(wanted)}::date[])"))
+  freed += change_hours(edit tx, turn, worker, open)
+  booked = Set.of(tx.all<Night>("select {night_number} from {upcoming}"))
   settle(edit tx, turn, freed, worker, wanted.filter(night => not booked.has(night)))
-}
-
-// Gives a worker's `open` nights the hours of their `new` schedule.
-fn change_hours(edit tx: Tx, open: sql.Writable<Bookings, sql.Everyone>, new: Schedule) {
-  outdated =
-    open.where("check_in_hour <> {new.check_in_hour} or check_out_hour <> {new.check_out_hour}")
-  tx.execute("""
-    update {outdated} set check_in_hour = {new.check_in_hour}, check_out_hour = {new.check_out_hour}
-    """)
 }
 
 // Books all of the worker's open nights again, once their regular room has changed.
@@ -77,6 +68,71 @@ fn settle(edit tx: Tx, turn: Turn, freed: [RoomId], worker: Subject, nights: [Ni
     // A worker isn't housed until the manager has given them a room.
     insert_bookings(edit tx, turn, worker, nights, _ => none)
   }
+}
+
+// ## The worker's new hours
+
+data KeptNight is Row { night: Night, room_id: RoomId? }
+
+// Gives the worker's `open` nights their schedule's hours, and drops any that would then not fit
+// its room. Returns the rooms where that may have made space, for them or for anyone else.
+fn change_hours(
+  edit tx: Tx,
+  turn: Turn,
+  worker: Subject,
+  open: sql.Writable<Bookings, sql.Everyone>,
+) -> List<RoomId> {
+  new = worker.sleeper()
+  outdated =
+    open.where("check_in_hour <> {new.check_in_hour} or check_out_hour <> {new.check_out_hour}")
+  if tx.one<Int>("select id from {outdated} limit 1") is none { return [] }
+
+  misfits = find_misfits(edit tx, turn, outdated.read_only(), new)
+  var rooms = Set.of(release(edit tx, outdated.where("id = any({misfits})")))
+  kept = tx.execute_all<KeptNight>("""
+    update {outdated} set check_in_hour = {new.check_in_hour}, check_out_hour = {new.check_out_hour}
+    returning {night_number} as night, room_id
+    """)
+
+  rooms.add(worker.regular_room_id else return [])
+  rooms.extend(kept.filter_map(booking => booking.room_id))
+  waiting = kept.filter(booking => booking.room_id is none).map(booking => booking.night)
+  rooms.extend(find_rooms_that_now_fit(edit tx, turn, new, waiting))
+  rooms.keys()
+}
+
+// The ids of the bookings that would be too near someone else's, if they had the `new` hours.
+fn find_misfits(edit tx: Tx, turn: Turn, bookings: sql.Rows<Bookings>, new: Sleeper) -> List<Int> {
+  tx.all<Int>("""
+    select booking.id
+    from (
+        select id, worker_id, night, room_id,
+          {new.check_in_hour}::int as check_in_hour, {new.check_out_hour}::int as check_out_hour
+        from {bookings}) booking
+      join {access.rooms()} on room.id = booking.room_id
+    where 0 < (
+      select count(*) from {access.bookings_for_planner(turn)} other
+      where other.room_id = room.id and {access.are_too_near})
+    """)
+}
+
+// With new hours, a night that's `waiting` may fit a room in which nothing has changed.
+fn find_rooms_that_now_fit(
+  edit tx: Tx,
+  turn: Turn,
+  worker: Sleeper,
+  waiting: [Night],
+) -> List<RoomId> {
+  if waiting.is_empty() { return [] }
+
+  rooms = tx.all<Room>("select * from {access.rooms()} where cleaning_hours is not null")
+  load_calendars(edit tx, turn, rooms, waiting).filter_map(calendar => {
+    if waiting.any(night => calendar.is_free_for(worker, night)) {
+      some(calendar.room_id)
+    } else {
+      none
+    }
+  })
 }
 
 // ## The worker's new nights

@@ -3,8 +3,8 @@ import tasks
 import server/scenarios { Reply, TestClient }
 import server/test_db
 import ./scenes {
-  assign, chart, let_pass, manager, new_employer, new_regular, new_room, put_schedule, rotation,
-  stretch, wait_for_time, with_server,
+  assign, chart, kept_by, let_pass, manager, new_employer, new_regular, new_room, new_same_day_room,
+  put_schedule, rotation, stretch, wait_for_time, with_server,
 }
 
 with scenarios
@@ -332,6 +332,110 @@ test "a late arrival's night closes as soon as it has a room" {
     for worker in [ann, bo] { expect put_schedule(acme, worker, []).status() == 200 }
     expect (chart(ann), chart(bo)) == ("A", "B")
     expect first_bill() == (2, "370.00")
+  })
+}
+
+// ## Changed hours
+
+test "a night whose new hours don't fit loses its room, until the other worker's make space" {
+  with_server(() => {
+    (acme, a) = (new_employer("Acme"), new_same_day_room("A"))
+    (ann, bo) = (new_regular(acme, "Ann", a, []), new_regular(acme, "Bo", a, []))
+    _ = put_schedule(acme, ann, [], [1, 2], check_out: 14)
+    _ = put_schedule(acme, bo, [], [3, 4])
+    expect chart(bo) == "..AA"
+
+    _ = put_schedule(acme, bo, [], [3, 4], check_in: 17)
+    expect chart(bo) == "..?A" and kept_by(bo) == [[ann]]
+    _ = put_schedule(acme, ann, [], [1, 2], check_out: 13)
+    expect (chart(ann), chart(bo)) == ("AA", "..AA")
+  })
+}
+
+test "the worker whose hours changed is the one who moves, even if they were there first" {
+  is_mended_by_ann = each(false, true)
+  with_server(() => {
+    (acme, a, _) = (new_employer("Acme"), new_same_day_room("A"), new_same_day_room("B"))
+    ann = new_regular(acme, "Ann", a, [stretch(1, 3)])
+    bo = new_regular(acme, "Bo", a, [stretch(4, 5)])
+    changed = put_schedule(acme, ann, [stretch(1, 3)], check_out: 15)
+    expect changed.int_at("collisions.size") == 1
+    expect changed.text_at("collisions.0.night") == "2027-03-03"
+    expect changed.text_at("collisions.0.temporary_room") == "B"
+    expect (chart(ann), chart(bo)) == ("AAB", "...AA")
+
+    if is_mended_by_ann {
+      _ = put_schedule(acme, ann, [stretch(1, 3)], check_out: 14)
+    } else {
+      _ = put_schedule(acme, bo, [stretch(4, 5)], check_in: 19)
+    }
+
+    expect (chart(ann), chart(bo)) == ("AAA", "...AA")
+  })
+}
+
+test "a night that keeps its room with new hours keeps its place in line, and hands that room on" {
+  with_server(() => {
+    (acme, a, _) = (new_employer("Acme"), new_same_day_room("A"), new_same_day_room("B"))
+    [ann, bo, cy] =
+      ["Ann", "Bo", "Cy"].map(name => new_regular(acme, name, a, [])) else panic("there are three")
+    _ = put_schedule(acme, ann, [], [1], check_out: 17)
+    for worker in [bo, cy] { _ = put_schedule(acme, worker, [], [2]) }
+    _ = put_schedule(acme, bo, [], [2], check_in: 19)
+    expect (chart(bo), chart(cy)) == (".B", ".?")
+
+    _ = put_schedule(acme, ann, [], [1])
+    expect (chart(bo), chart(cy)) == (".A", ".B")
+  })
+}
+
+test "a guest whose own new hours take them back leaves their room to whoever is waiting" {
+  with_server(() => {
+    (acme, a, _) = (new_employer("Acme"), new_same_day_room("A"), new_same_day_room("B"))
+    _ = put_schedule(acme, new_regular(acme, "Ann", a, []), [], [1], check_out: 17)
+    (bo, cy) = (new_regular(acme, "Bo", a, []), new_regular(acme, "Cy", a, []))
+    for worker in [bo, cy] { _ = put_schedule(acme, worker, [], [2]) }
+    expect put_schedule(acme, bo, [], [2], check_in: 21).status() == 200
+    expect (chart(bo), chart(cy)) == (".A", ".B")
+  })
+}
+
+test "a waiting worker's new hours may fit a room in which nothing has changed" {
+  with_server(() => {
+    (acme, a, b) = (new_employer("Acme"), new_same_day_room("A"), new_same_day_room("B", 12))
+    _ = (new_regular(acme, "Ann", a, [stretch(2, 2)]), new_regular(acme, "Bo", b, [stretch(1, 1)]))
+    cy = new_regular(acme, "Cy", a, [])
+    _ = put_schedule(acme, cy, [], [2], check_in: 19)
+    expect chart(cy) == ".?"
+    _ = put_schedule(acme, cy, [], [2], check_in: 20)
+    expect chart(cy) == ".B"
+  })
+}
+
+test "the cleaning after a closed night goes by the hours that it had" {
+  with_server(() => {
+    (acme, a) = (new_employer("Acme"), new_same_day_room("A"))
+    (ann, bo) = (new_regular(acme, "Ann", a, []), new_regular(acme, "Bo", a, []))
+    _ = put_schedule(acme, ann, [], [1, 4], check_out: 17)
+    _ = put_schedule(acme, bo, [], [2, 5])
+    wait_for_time(1, "18:00")
+    _ = put_schedule(acme, ann, [], [1, 4])
+    expect chart(bo) == ".?..A" and kept_by(bo) == [[ann]]
+  })
+}
+
+test "when two workers' hours change at once and only one fits, just the later change loses the room" {
+  with_server(() => {
+    (acme, a) = (new_employer("Acme"), new_same_day_room("A"))
+    ann = new_regular(acme, "Ann", a, [stretch(1, 1)])
+    bo = new_regular(acme, "Bo", a, [stretch(2, 2)])
+    statuses = tasks.all(
+      () => put_schedule(acme, ann, [], [1], check_out: 12).status(),
+      () => put_schedule(acme, bo, [], [2], check_in: 14).status(),
+    )
+
+    expect statuses == (200, 200)
+    expect "{chart(ann)} {chart(bo)}" is "A .?" | "? .A"
   })
 }
 

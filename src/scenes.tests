@@ -126,6 +126,12 @@ pub fn new_regular(employer: TestClient, name: Str, room: Int, rotations: [Rotat
   worker
 }
 
+// Who keeps the worker out of their regular room, for each of their collisions.
+pub fn kept_by(worker: Int) -> List<List<Int>> {
+  listed = json.parse(manager().get("/collisions?worker_id={worker}").body)
+  listed.at("items").items().map(item => item.at("kept_by").decode<List<Int>>())
+}
+
 data ListedNight is Json { night: Date, room: Text? }
 data ListedNights is Json { items: List<ListedNight> }
 
