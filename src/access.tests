@@ -27,6 +27,7 @@ fn set_up_employer(name: Str) -> Customer {
       "POST /employers",
       "POST /employers/:id/token",
       "/rooms/*",
+      "/cleanings",
       "/workers/:id/room",
       "/workers/:id/compatible-rooms",
     ],

@@ -17,6 +17,7 @@ import ./reports
 import ./pairing
 import ./collisions
 import ./bills
+import ./housekeeping
 
 fn add_routes(edit router: http.Router<Text>) {
   rooms.add_routes(edit router)
@@ -26,6 +27,7 @@ fn add_routes(edit router: http.Router<Text>) {
   pairing.add_routes(edit router)
   collisions.add_routes(edit router)
   bills.add_routes(edit router)
+  housekeeping.add_routes(edit router)
   router.health("/healthz", () => true)
 }
 
