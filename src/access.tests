@@ -11,8 +11,8 @@ fn set_up_employer(name: Str) -> Customer {
   employer = new_employer(name)
 
   // Without a spare, a worker would be waiting, and would rightly be lent the next employer's room.
-  (room, _) = (scenes.new_room("Room {name[0]}"), scenes.new_same_day_room("Spare {name[0]}"))
-  _ = manager().delete("/rooms/{scenes.new_room("Mistake {name[0]}")}")
+  (room, _) = (scenes.new_room("Room {name[0]}"), scenes.new_room("Spare {name[0]}"))
+  _ = scenes.set_cleaning(room, 1, "nights")
   for i in 1..=2 {
     worker = scenes.new_regular(employer, "{name}'s worker {i}", room, [])
     _ = scenes.put_schedule(employer, worker, [scenes.stretch(1, 3)], [5])

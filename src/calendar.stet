@@ -67,18 +67,28 @@ pub type Calendar {
   pub readonly room_id: RoomId,
   pub readonly cleaning: Cleaning,
   pub readonly sleepers: Map<Night, Sleeper>,
+
+  // The past and closed nights that it began with. The room may have had a shorter cleaning then.
+  pub readonly settled: Set<Night>,
 }
-  // There's time to clean between any two different workers.
+  claim every night in @settled { @sleepers.has(night) }
+
+  // There's time to clean between any two different workers, unless both nights are settled.
   claim every earlier, leaver in @sleepers {
     every later, arriver in @sleepers {
       if earlier < later and leaver.worker_id != arriver.worker_id {
         @cleaning.fits_between(leaver, earlier, arriver, later)
+          or @settled.has(earlier) and @settled.has(later)
       }
     }
   }
 
-pub fn Calendar.new(room_id: RoomId, cleaning: Cleaning) -> Calendar {
-  Calendar { room_id, cleaning, sleepers: Map() }
+pub fn Calendar.new(
+  room_id: RoomId,
+  cleaning: Cleaning,
+  take settled: Map<Night, Sleeper> = Map(),
+) -> Calendar {
+  Calendar { room_id, cleaning, settled: Set.of(settled.keys()), sleepers: settled }
 }
 
 // Whether someone else has the room on this night, or too near it for the room to be cleaned. Nor
@@ -91,6 +101,7 @@ pub spec fn Calendar.blocks(self, worker: Sleeper, night: Int) -> Bool {
 pub spec fn Calendar.keeps_everyone_in(self, earlier: Calendar) -> Bool {
   @room_id == earlier.room_id
     and @cleaning == earlier.cleaning
+    and @settled == earlier.settled
     and every night, sleeper in earlier.sleepers { @sleepers.get(night) == some(sleeper) }
 }
 

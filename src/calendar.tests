@@ -29,3 +29,8 @@ test "an empty night is enough for the longest cleaning hours" {
   expect calendar.book(Sleeper { ..ann, check_out_hour: 17 }, 20)
   expect calendar.book(Sleeper { ..bo, check_in_hour: 12 }, 22)
 }
+
+test "settled nights may be too near each other, and a new night is judged against both" {
+  var calendar = Calendar(1, :nights(2), Map.of_pairs([(Night(1), ann), (Night(2), bo)]))
+  expect not calendar.book(bo, 3) and not calendar.book(ann, 4) and calendar.book(bo, 4)
+}

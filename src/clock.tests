@@ -1,4 +1,4 @@
-// The camp's time zone is written in clock.stet and in five of the database's rules. These tests
+// The camp's time zone is written in clock.stet and in six of the database's rules. These tests
 // hold them all to the same moments, which are worked out by hand, in UTC.
 import keys
 import tasks
@@ -104,6 +104,26 @@ test "a change that's still waiting for its turn at 18:00 can't drop tonight" {
     )
 
     expect scenes.chart(ann) == ".A"
+  })
+}
+
+test "a longer cleaning that's still waiting for its turn at 18:00 isn't judged against tonight" {
+  with_server(() => {
+    (acme, room) = (new_employer("Acme"), scenes.new_same_day_room("A"))
+    for day in [1, 2] {
+      _ = new_regular(acme, "Worker", room, [scenes.stretch(day, day)])
+    }
+
+    wait_until(Boundary.winter.evening, -5s)
+    scenarios.set_peer("sql", :slow(100ms))
+    until = Moment.from_ms(scenarios.checkpoint().at) + 7s
+    _ = tasks.all(
+      () => hold_turn_until(until),
+      () => {
+        _ = tasks.sleep(2s)
+        expect scenes.set_cleaning(room, 1, "nights").status() == 200
+      },
+    )
   })
 }
 

@@ -282,5 +282,22 @@ pub Migrations is db.Schema {
         """,
     ),
     db_rules.drop("only_own_change_drops_booking"),
+    // A room's cleaning may now change, if it leaves time around every open night. Like the server,
+    // this doesn't go by when the transaction began, since a night may close while that waits.
+    db_rules.on_update(
+      "new_cleaning_fits_open_nights",
+      "room",
+      """
+        not exists (
+          select 1 from booking arriving join booking leaving on leaving.room_id = arriving.room_id
+          where arriving.room_id = new.id and leaving.worker_id <> arriving.worker_id
+            and arriving.night
+              > (clock_timestamp() at time zone 'America/Edmonton' - interval '18 hours')::date
+            and leaving.night between arriving.night - coalesce(new.cleaning_nights, 1) and arriving.night - 1
+            and (new.cleaning_hours is null
+              or arriving.check_in_hour - leaving.check_out_hour < new.cleaning_hours))
+        """,
+    ),
+    db_rules.drop("cleaning_nights_are_fixed"),
   ]
 }

@@ -196,11 +196,27 @@ test "the database refuses to book a night twice, or to change a past one" {
   })
 }
 
-test "the database refuses to change a rate or a cleaning gap under the nights that are booked" {
+test "the database refuses to change a rate under the nights that are booked" {
   with_camp(() => {
     expect is_refused_by("nightly_rate_is_fixed", "update employer set nightly_rate = 1")
-    expect is_refused_by("cleaning_nights_are_fixed", "update room set cleaning_nights = 2")
     run_transaction(["update employer set name = 'Apex'", "update room set name = name || '1'"])
+  })
+}
+
+test "the database refuses a cleaning that doesn't fit, until the later night has closed" {
+  with_camp(() => {
+    _ = scenes.new_same_day_room("C")
+    run_transaction([insert_in_room_3(1, 10, 18, 8), insert_in_room_3(2, 11, 14, 4)])
+    rule = "new_cleaning_fits_open_nights"
+    whole_night: Sql = "update room set cleaning_nights = 1, cleaning_hours = null where id = 3"
+
+    scenes.wait_for_time(11, "17:59")
+    run_sql("update room set cleaning_hours = 6 where id = 3")
+    expect is_refused_by(rule, "update room set cleaning_hours = 7 where id = 3")
+    expect is_refused_by(rule, whole_night)
+
+    scenes.wait_for_time(11, "18:00")
+    run_sql(whole_night)
   })
 }
 

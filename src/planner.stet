@@ -52,6 +52,12 @@ pub fn rehouse(edit tx: Tx, turn: Turn, worker: Subject) {
   settle(edit tx, turn, freed, worker, nights)
 }
 
+// Hands out any space that a change to this room's cleaning has made.
+pub fn fill_room(edit tx: Tx, turn: Turn, room_id: RoomId) {
+  vacated = bring_back_regulars(edit tx, turn, [room_id])
+  offer_to_waiting(edit tx, turn, vacated)
+}
+
 // Hands out the rooms in which nights were `freed`, and books the worker's new `nights`.
 //
 // The order decides who gets a room that two people want. A room's regulars come before guests, and
@@ -325,18 +331,38 @@ fn load_calendars(edit tx: Tx, turn: Turn, rooms: [Room], nights: [Night]) -> Li
     for near in night - reach..=night + reach { nearby.add(near) }
   }
 
-  var calendars = Map.of(rooms, room => (room.id.value, Calendar(room.id.value, room.cleaning())))
   found = tx.all<Sleepers>("""
     select room_id, {sleeper_columns}, array_agg({night_number}) as nights
     from {access.bookings_for_planner(turn)}
-    where room_id = any({calendars.keys()}) and night = any({dates(nearby.keys())}::date[])
+    where room_id = any({rooms.map(room => room.id.value)})
+      and night = any({dates(nearby.keys())}::date[])
     group by room_id, {sleeper_columns}
     """)
+
+  // Past and closed nights go in first, as they are, since they aren't judged against each other.
+  last_evening = turn.now.last_evening.day_number()
+  var settled = Map<RoomId?, Map<Night, Sleeper>>()
+  for sleepers in found {
+    for night in sleepers.nights {
+      if night <= last_evening {
+        settled.get_or_insert(sleepers.room_id, Map())[night] = sleepers.worker
+      }
+    }
+  }
+
+  var calendars = Map<RoomId, Calendar>()
+  for room in rooms {
+    id = room.id.value
+    calendars[id] = Calendar(id, room.cleaning(), settled.swap_remove(id) else Map())
+  }
+
   for sleepers in found {
     edit calendar = calendars.get(sleepers.room_id else panic("only rooms were asked for"))
       else panic("only these rooms were asked for")
     for night in sleepers.nights {
-      if not calendar.book(sleepers.worker, night) { panic("the database keeps workers apart") }
+      if night > last_evening and not calendar.book(sleepers.worker, night) {
+        panic("the database keeps workers apart")
+      }
     }
   }
 

@@ -1,4 +1,5 @@
-// The manager adds the camp's rooms, and withdraws those that were a mistake.
+// The manager adds the camp's rooms, changes their cleaning, and withdraws those that were a
+// mistake.
 import error
 import json { Json }
 import sql { Row }
@@ -10,10 +11,15 @@ import server/row
 import server/verbs { Verbs }
 import ./access { Manager, Room }
 import ./calendar { CleaningHours, CleaningNights, RoomId, WorkerId }
+import ./clock { Now }
 import ./planner
 
 pub fn add_routes(edit router: http.Router<Text>) {
-  router.with(planner.route_limits, group => { group.change("POST /rooms", add_room) })
+  router.with(planner.route_limits, group => {
+    group.change("POST /rooms", add_room)
+    group.change("PUT /rooms/:id/cleaning", change_cleaning, key: :ignored)
+  })
+
   router.read("GET /rooms", list_rooms)
   router.change("DELETE /rooms/:id", withdraw_room)
 }
@@ -59,6 +65,45 @@ fn add_room(manager: Manager, edit tx: Tx, new: NewRoom) -> Created<Room> {
 
 fn name_taken() -> error.Error {
   error.conflict("Another room has that name, or one that looks like it.", code: "name_taken")
+}
+
+data NewCleaning is Json { cleaning_nights: CleaningNights?, cleaning_hours: CleaningHours? }
+
+fn change_cleaning(manager: Manager, edit tx: Tx, id: Int, new: NewCleaning) -> Room {
+  error.check(
+    (new.cleaning_nights is none) != (new.cleaning_hours is none),
+    "Give exactly one of cleaning_nights and cleaning_hours.",
+  )
+
+  turn = access.take_turn(edit tx)
+  room = error.found(tx.execute_one<Room>("""
+    update {access.rooms_for_manager(manager)}
+    set cleaning_nights = {new.cleaning_nights}, cleaning_hours = {new.cleaning_hours}
+    where id = {id} returning *
+    """))
+
+  // Failing puts the old cleaning back.
+  if has_cleaning_conflict(manager, edit tx, turn.now, id) {
+    fail error.conflict(
+      "Two workers' nights in that room would be too near each other.",
+      code: "cleaning_conflict",
+    )
+  }
+
+  planner.fill_room(edit tx, turn, id)
+  room
+}
+
+// Whether an open night in the room is too near another worker's there, of any age.
+fn has_cleaning_conflict(manager: Manager, edit tx: Tx, now: Now, id: RoomId) -> Bool {
+  bookings = access.bookings_for_manager(manager)
+  row.required(tx.one<Bool>("""
+    select exists (
+      select 1 from {bookings.where(access.is_open(now))}
+        join {access.rooms()} on room.id = booking.room_id
+        join {bookings} other on other.room_id = room.id
+      where room.id = {id} and {access.are_too_near})
+    """))
 }
 
 fn withdraw_room(manager: Manager, edit tx: Tx, id: Int) {

@@ -5,7 +5,9 @@ import server/scenarios { Reply, anonymous }
 import server/test_db
 import ./database
 import ./main
-import ./scenes { chart, manager, new_employer, new_regular, new_room, put_schedule, with_server }
+import ./scenes {
+  chart, manager, new_employer, new_regular, new_room, put_schedule, set_cleaning, with_server,
+}
 
 with scenarios
 with Keys, keys.KeyChecks = scenes.server_keys()
@@ -135,6 +137,109 @@ test "when names that look alike are sent at once, just one room is added" {
     statuses = tasks.map_index(names.size, i => add(names[i]).status())
     expect statuses.sorted() == [201, 409, 409, 409]
     expect listed_names().size == 1
+  })
+}
+
+// ## Changing the cleaning
+
+fn is_conflict(reply: Reply) -> Bool {
+  reply.status() == 409 and reply.contains("cleaning_conflict")
+}
+
+// The nights and the hours of the room at this position in the list.
+fn listed_cleaning(at: Int) -> (Text, Text) {
+  rooms = manager().get("/rooms")
+  (rooms.json_at("items.{at}.cleaning_nights"), rooms.json_at("items.{at}.cleaning_hours"))
+}
+
+test "only the manager changes a room's cleaning, with exactly one good field" {
+  with_server(() => {
+    a = scenes.new_same_day_room("A")
+    for bad in bad_cleanings + ["", `"cleaning_hours":null`] {
+      expect manager().put("/rooms/{a}/cleaning", "\{{bad}}").status() == 400
+    }
+
+    expect set_cleaning(99, 4, "hours").status() == 404
+    expect new_employer("Acme").put("/rooms/{a}/cleaning", `{"cleaning_hours":5}`).status() == 403
+    expect listed_cleaning(0) == ("null", "4")
+
+    expect manager().put("/rooms/{a}/cleaning", `{"cleaning_nights":2,"cleaning_hours":null}`).body
+      == `{"id":1,"name":"A","cleaning_nights":2,"cleaning_hours":null}`
+  })
+}
+
+test "a camp from before there were hours opens unchanged, and a shorter cleaning houses everyone" {
+  steps = database.Migrations.steps[..23]
+  camp: List<Sql> = [
+    "insert into room (name, cleaning_nights) values ('A', 1), ('B', 1)",
+    "insert into employer (name, nightly_rate) values ('Acme', 185)",
+    """
+      insert into worker (employer_id, name, regular_room_id, schedule) values
+        (1, 'Ann', 1, '\{"rotations": [], "extra_nights": ["2027-03-02"]}'),
+        (1, 'Bo', 1, '\{"rotations": [], "extra_nights": ["2027-03-03"]}'),
+        (1, 'Cy', 1, '\{"rotations": [], "extra_nights": ["2027-03-02"]}')
+      """,
+    """
+      insert into booking (employer_id, worker_id, night, regular_room_id, room_id)
+      values (1, 1, '2027-03-02', 1, 1), (1, 2, '2027-03-03', 1, 2), (1, 3, '2027-03-02', 1, null)
+      """,
+  ]
+  test_db.run(main.main, steps, inserts: camp, () => {
+    expect (chart(1), chart(2), chart(3)) == (".A", "..B", ".?")
+    for at in 0..2 { expect listed_cleaning(at) == ("1", "null") }
+    expect manager().get("/workers/1/schedule").body
+      == `{"rotations":[],"extra_nights":["2027-03-02"],"check_in_hour":18,"check_out_hour":8}`
+
+    changed = set_cleaning(1, 4, "hours")
+    expect changed.status() == 200 and changed.json_at("cleaning_nights") == "null"
+    expect (chart(1), chart(2), chart(3)) == (".A", "..A", ".B")
+    listed = manager().get("/cleanings?date=2027-03-03")
+    expect (listed.int_at("items.0.check_out_hour"), listed.int_at("items.0.check_in_hour"))
+      == (8, 18)
+  })
+}
+
+test "a longer cleaning is refused while it crowds an open night, and then only applies to new ones" {
+  with_server(() => {
+    (acme, a) = (new_employer("Acme", "185.00"), scenes.new_same_day_room("A"))
+    ann = new_regular(acme, "Ann", a, [scenes.stretch(1, 1)])
+    bo = new_regular(acme, "Bo", a, [scenes.stretch(2, 2)])
+    cy = new_regular(acme, "Cy", a, [])
+    expect set_cleaning(a, 10, "hours").status() == 200
+    expect is_conflict(set_cleaning(a, 11, "hours")) and is_conflict(set_cleaning(a, 1, "nights"))
+    expect listed_cleaning(0) == ("null", "10")
+
+    scenes.wait_for_time(2, "17:00")
+    expect is_conflict(set_cleaning(a, 2, "nights"))
+    scenes.wait_for_time(2, "19:00")
+    expect set_cleaning(a, 2, "nights").status() == 200
+
+    expect put_schedule(acme, cy, [], [3, 4, 5]).status() == 200
+    expect (chart(ann), chart(bo), chart(cy)) == ("A", ".A", "..??A")
+    expect scenes.kept_by(cy) == [[ann, bo], [bo]]
+
+    // Even Bo's own next night is too near Ann's.
+    _ = put_schedule(acme, bo, [scenes.stretch(2, 3)])
+    expect chart(bo) == ".A?" and scenes.kept_by(bo) == [[ann, cy]]
+
+    scenes.wait_for_time(3, "06:00")
+    expect acme.get("/employers/1/bills/2027-03").json_at("total") == "370.00"
+  })
+}
+
+test "a longer cleaning that races a booking is either refused, or keeps that booking out" {
+  set_time_limit(5m)
+  with_server(() => {
+    (acme, a) = (new_employer("Acme"), scenes.new_same_day_room("A"))
+    _ = new_regular(acme, "Ann", a, [scenes.stretch(1, 1)])
+    bo = new_regular(acme, "Bo", a, [])
+    (changed, booked) = simulate(
+      only: [],
+      () => tasks.all(() => set_cleaning(a, 1, "nights"), () => put_schedule(acme, bo, [], [2])),
+    )
+
+    expect booked.status() == 200 and (changed.status() == 200 or is_conflict(changed))
+    expect chart(bo) == if is_conflict(changed) { ".A" } else { ".?" }
   })
 }
 

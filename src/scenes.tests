@@ -113,6 +113,11 @@ pub fn new_same_day_room(name: Str, cleaning_hours: Int = 4) -> Int {
   manager().post("/rooms", body).int_at("id")
 }
 
+// The `unit` is "nights" or "hours".
+pub fn set_cleaning(room: Int, count: Int, unit: Str) -> Reply {
+  manager().put("/rooms/{room}/cleaning", "\{\"cleaning_{unit}\":{count}}")
+}
+
 pub fn assign(worker: Int, room: Int, allow_collisions: Bool = false) -> Reply {
   body = json.object().int("room_id", room).put("allow_collisions", allow_collisions).finish()
   manager().put("/workers/{worker}/room", body)
