@@ -6,6 +6,7 @@ import random
 import tasks
 import time { Date }
 import server/scenarios { TestClient }
+import ./calendar { Cleaning }
 import ./employers { Dollars }
 import ./schedule { Rotation, Schedule }
 import ./scenes {
@@ -19,12 +20,14 @@ const worker_count = 6
 const rates: List<Dollars> = [150.50, 87.13]
 
 data Slept { worker: Int, day: Int, room: Int?, regular: Int? }
-data ModelWorker { days: Set<Int> = Set(), regular: Int? = none }
+data Hours { check_in: Int = 18, check_out: Int = 8 }
+data ModelWorker { days: Set<Int> = Set(), regular: Int? = none, hours: Hours = Hours {} }
 
 data Camp {
   employers: List<TestClient>,
   workers: Map<Int, ModelWorker> = Map(),
-  cleaning: Map<Int, Int> = Map(),  // Each room's cleaning nights.
+  cleaning: Map<Int, Cleaning> = Map(),  // By room.
+  varies_hours: Bool = false,            // New schedules have random hours.
   rooms_added: Int = 0,
   today: Int = 1,  // Days are counted from 1 March.
   last_day: Int = 18,
@@ -32,6 +35,7 @@ data Camp {
   nights: List<Slept> = [],  // As the server last listed them.
   // Those that were past or closed before the last change, as they were.
   settled: List<Slept> = [],
+  settled_hours: Map<(Int, Int), Hours> = Map(),  // By worker and day.
 }
 
 data ListedNight is Json { night: Date, worker_id: Int, room_id: Int?, regular_room_id: Int? }
@@ -56,8 +60,26 @@ fn Camp.has_night(self, worker: Int, day: Int) -> Bool {
   (@workers.get(worker) else panic("it was added")).days.has(day)
 }
 
+fn Camp.hours(self, night: Slept) -> Hours {
+  @settled_hours.get((night.worker, night.day))
+    else (@workers.get(night.worker) else panic("it was added")).hours
+}
+
+// When the night begins and ends, in hours from the start of day 0.
+fn Camp.span(self, night: Slept) -> (Int, Int) {
+  hours = @hours(night)
+  (24 * night.day + hours.check_in, 24 * (night.day + 1) + hours.check_out)
+}
+
 fn Camp.are_too_near(self, room: Int, a: Slept, b: Slept) -> Bool {
-  a.worker != b.worker and (a.day - b.day).abs() <= (@cleaning.get(room) else panic("it was added"))
+  if a.worker == b.worker { return false }
+  match @cleaning.get(room) else panic("it was added") {
+    :nights(count) => (a.day - b.day).abs() <= count
+    :hours(count) => {
+      (one, other) = (@span(a), @span(b))
+      one.0 < other.1 + count and other.0 < one.1 + count
+    }
+  }
 }
 
 fn Camp.is_blocked(self, room: Int, night: Slept) -> Bool {
@@ -73,6 +95,8 @@ fn Camp.settle(edit self) {
   @settled = @nights.filter(night => {
     night.day < @today or night.day == @today and @is_evening and night.room is not none
   })
+
+  for night in copy @settled { @settled_hours[(night.worker, night.day)] = @hours(night) }
 }
 
 // This leaves out those on closed nights, which can't be mended.
@@ -112,8 +136,12 @@ fn Camp.check_state(self) {
   }
 
   for night in @nights {
-    if night.room is some(room) { expect @cleaning.has(room) and not @is_blocked(room, night) }
-    if @is_open(night) { expect night.regular == @regular(night.worker) }
+    if night.room is some(room) { expect @cleaning.has(room) }
+
+    // Two settled nights were checked here while one was open, by the cleaning of that time.
+    if not @is_open(night) { continue }
+    if night.room is some(room) { expect not @is_blocked(room, night) }
+    expect night.regular == @regular(night.worker)
   }
 
   for night in @collisions() {
@@ -126,8 +154,44 @@ fn Camp.check_state(self) {
   // No workers are kept out of their regular rooms only by one another.
   for at in 0..@nights.size { expect @send_back(@nights, at) is none }
 
-  expect manager().get("/collisions").int_at("items.size")
-    == @nights.count(night => night.day >= @today and night.room != night.regular)
+  listed = json.parse(manager().get("/collisions").body)
+  expect listed.at("items").items().map(item => item.at("kept_by").decode<List<Int>>())
+    == @nights
+      .filter(night => night.day >= @today and night.room != night.regular)
+      .map(night => @kept_by(night))
+}
+
+fn Camp.kept_by(self, night: Slept) -> List<Int> {
+  room = night.regular else panic("a collision has a regular room")
+  keepers = @nights.filter(other => other.room == room and @are_too_near(room, night, other))
+  Set.of(keepers.map(other => other.worker)).keys().sorted()
+}
+
+data Turnover is Json {
+  room_id: Int,
+  leaving_worker_id: Int,
+  check_out_hour: Int,
+  arriving_worker_id: Int?,
+  check_in_hour: Int?,
+}
+
+fn Camp.check_housekeeping(self, day: Int) {
+  var expected = List<Turnover>()
+  for left in @nights.filter(night => night.day == day - 1) {
+    room_id = left.room else continue
+    next = copy @nights.first_where(night => night.day == day and night.room == room_id)
+    if next?.worker == left.worker { continue }
+    expected.push(Turnover {
+      room_id,
+      leaving_worker_id: left.worker,
+      check_out_hour: @hours(left).check_out,
+      arriving_worker_id: next?.worker,
+      check_in_hour: next.map(night => @hours(night).check_in),
+    })
+  }
+
+  expect json.decode<List<Turnover>>(manager().get("/cleanings?date={march(day)}").json_at("items"))
+    == expected.sorted_by(item => (item.check_in_hour else 24, item.room_id))
 }
 
 data Counted is Json {
@@ -248,7 +312,24 @@ fn Camp.check_bills(self) {
 
 // ## The changes
 
-data Plan { worker: Int, first: Int, last: Int, on: Int, off: Int, extra: List<Int> }
+data Plan { worker: Int, first: Int, last: Int, on: Int, off: Int, extra: List<Int>, hours: Hours }
+
+fn Camp.draw_hours(self, edit rng: random.Rng) -> Hours {
+  if not @varies_hours { return Hours {} }
+  Hours { check_in: 12 + rng.below(12), check_out: 4 + rng.below(14) }
+}
+
+// An open night that then doesn't fit its room is forgotten, so the checks take it for a new one.
+fn Camp.note_hours(edit self, id: Int, hours: Hours) {
+  edit worker = @workers.get(id) else panic("it was added")
+  worker.hours = hours
+  @nights = @nights.filter(night => {
+    not (night.worker == id
+      and @is_open(night)
+      and night.room is some(room)
+      and @is_blocked(room, night))
+  })
+}
 
 fn Camp.draw_plan(self, edit rng: random.Rng, worker: Int) -> Plan {
   first = 1 + rng.below(@last_day)
@@ -261,13 +342,21 @@ fn Camp.draw_plan(self, edit rng: random.Rng, worker: Int) -> Plan {
     on: 1 + rng.below(5),
     off: rng.below(6),
     extra,
+    hours: @draw_hours(edit rng),
   }
 }
 
 fn Plan.rotation(self) -> Rotation { scenes.rotation(@first, @last, @on, @off) }
 
 fn Camp.send(self, plan: Plan) -> scenarios.Reply {
-  put_schedule(@employers[plan.worker % 2], plan.worker, [plan.rotation()], plan.extra)
+  put_schedule(
+    @employers[plan.worker % 2],
+    plan.worker,
+    [plan.rotation()],
+    plan.extra,
+    plan.hours.check_in,
+    plan.hours.check_out,
+  )
 }
 
 fn Plan.is_saved(self) -> Bool {
@@ -276,6 +365,7 @@ fn Plan.is_saved(self) -> Bool {
 }
 
 fn Camp.note(edit self, plan: Plan) {
+  @note_hours(plan.worker, plan.hours)
   (today, kept) = (@today, @settled.filter(night => night.worker == plan.worker))
   edit worker = @workers.get(plan.worker) else panic("it was added")
   worker.days = Set.of(kept.map(night => night.day))
@@ -291,11 +381,32 @@ fn Camp.note(edit self, plan: Plan) {
 }
 
 fn Camp.add_room(edit self, cleaning_nights: Int) {
-  @cleaning[new_room("Room {@rooms_added}", cleaning_nights)] = cleaning_nights
+  @cleaning[new_room("Room {@rooms_added}", cleaning_nights)] = :nights(cleaning_nights)
   @rooms_added += 1
 }
 
 fn Camp.draw_room(self, edit rng: random.Rng) -> Int { @cleaning.keys()[rng.below(@cleaning.size)] }
+
+fn Camp.change_cleaning(edit self, room: Int, new: Cleaning) {
+  var changed = copy self
+  changed.cleaning[room] = new
+  is_refused =
+    @nights.any(night => night.room == room and @is_open(night) and changed.is_blocked(room, night))
+  reply = match new {
+    :nights(count) => scenes.set_cleaning(room, count, "nights")
+    :hours(count) => scenes.set_cleaning(room, count, "hours")
+  }
+
+  expect reply.status() == if is_refused { 409 } else { 200 }
+  if is_refused { expect read_nights() == @nights } else { @cleaning[room] = new }
+  @check_change()
+}
+
+// From now on, the rooms are cleaned in hours, and each new schedule has its own.
+fn Camp.start_using_hours(edit self, edit rng: random.Rng) {
+  @varies_hours = true
+  for room in @cleaning.keys() { @change_cleaning(room, :hours(1 + rng.below(12))) }
+}
 
 // Returns whether the room was unused, and so is gone.
 fn Camp.withdraw(edit self, room: Int) -> Bool {
@@ -312,6 +423,11 @@ fn Camp.withdraw(edit self, room: Int) -> Bool {
 fn Camp.assign(edit self, id: Int, room: Int, allow_collisions: Bool) -> Bool {
   fitting = @cleaning.keys().filter(each => @fits(id, each))
   expect scenes.listed_ids("/workers/{id}/compatible-rooms").sorted() == fitting
+  expect scenes.listed_ids("/rooms/{room}/compatible-workers") == @workers.keys().filter(each => {
+    @regular(each) != room
+      and @fits(each, room)
+      and @nights.any(night => night.worker == each and @is_open(night))
+  })
 
   is_new = @regular(id) != room
   is_refused = is_new and not allow_collisions and not fitting.has(room)
@@ -414,6 +530,38 @@ test "a closed night keeps its room and is billed once, whatever changes afterwa
   })
 }
 
+// ## Hours and cleanings that change
+
+test "every rule holds as hours and cleanings change, before and after 18:00" (seed: u64) {
+  set_time_limit(5m)
+  with_server(() => {
+    var rng = random.new(seed), camp = Camp { ..new_camp(), last_day: 6 }
+    camp.start_using_hours(edit rng)
+    var day = 1
+    while day <= 4 {
+      for is_evening in [false, true] {
+        camp.wait_for(max(day, camp.today), is_evening)
+        for _ in 0..3 {
+          for _ in 0..2 { camp.make_random_change(edit rng) }
+          new: Cleaning = if rng.below(4) == 0 {
+            :nights(1 + rng.below(2))
+          } else {
+            :hours(1 + rng.below(12))
+          }
+
+          camp.change_cleaning(camp.draw_room(edit rng), new)
+        }
+
+        for ahead in -1..=2 { camp.check_housekeeping(camp.today + ahead) }
+      }
+
+      day = camp.today + 1
+    }
+
+    camp.check_bills()
+  })
+}
+
 // ## A camp with rooms to spare
 
 test "spare rooms are lent first, and a room is withdrawn just when it's unused" (seed: u64) {
@@ -435,20 +583,27 @@ test "spare rooms are lent first, and a room is withdrawn just when it's unused"
 // With nine workers and scattered nights, many are guests in a room whose regular is a guest too.
 
 fn Camp.give_nights(edit self, worker: Int, days: [Int]) {
-  expect put_schedule(@employers[worker % 2], worker, [], days).status() == 200
-  @workers[worker] = ModelWorker { days: Set.of(days), regular: @regular(worker) }
+  edit noted = @workers.get(worker) else panic("it was added")
+  noted.days = Set.of(days)
+  hours = noted.hours
+  reply = put_schedule(@employers[worker % 2], worker, [], days, hours.check_in, hours.check_out)
+  expect reply.status() == 200
   @check_change()
 }
 
 test "workers go back in the order that they were booked, and all do once they fit" (seed: u64) {
   set_time_limit(5m)
+  uses_hours = each(false, true)
   with_server(() => {
     var rng = random.new(seed), camp = new_camp(9)
+    if uses_hours { camp.start_using_hours(edit rng) }
     var in_order = List<Slept>()  // The nights, as they were booked.
     for _ in 0..60 {
       var days = List<Int>()
       for _ in 0..rng.below(9) { days.push(1 + rng.below(14)) }
       worker = 1 + rng.below(9)
+      camp.note_hours(worker, camp.draw_hours(edit rng))
+      in_order.retain(night => camp.nights.has(night))
       camp.give_nights(worker, days)
 
       in_order.retain(night => night.worker != worker or days.has(night.day))

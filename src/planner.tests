@@ -487,3 +487,30 @@ test "a change that meets a failure is saved whole, or leaves nothing behind" {
     if is_confirmed or stored_rows() != before { expect all_charts() == change.charts }
   })
 }
+
+test "changed hours or a changed cleaning are saved whole too, or leave nothing behind" {
+  set_time_limit(5m)
+  changes_hours = each(false, true)
+  with_server(() => {
+    (acme, a, _) = (new_employer("Acme"), new_same_day_room("A", 11), new_room("B"))
+    for day in [1, 2, 2] {
+      _ = put_schedule(acme, new_regular(acme, "Worker", a, []), [], [day])
+    }
+
+    expect (chart(1), chart(2), chart(3)) == ("A", ".B", ".?")
+    before = stored_rows()
+
+    reply = simulate(() => {
+      if changes_hours {
+        put_schedule(acme, 1, [], [1], check_out: 7)
+      } else {
+        scenes.set_cleaning(a, 10, "hours")
+      }
+    })
+
+    scenes.let_writes_end()
+    if reply.end is :status(200) or stored_rows() != before {
+      expect (chart(1), chart(2), chart(3)) == ("A", ".A", ".B")
+    }
+  })
+}
