@@ -135,15 +135,50 @@ def check_camp():
 
     check_ring(acme, start)
     check_names_and_withdrawing()
+    check_same_day_turnover(acme, start)
+
+
+def check_same_day_turnover(acme, start):
+    def rotate(worker, first, on, off, **hours):
+        rotation = {"first_night": str(start + timedelta(first)), "last_night": str(start + timedelta(730))}
+        body = {"rotations": [{**rotation, "nights_on": on, "nights_off": off}], "extra_nights": [], **hours}
+        return call(acme, "PUT", f"/workers/{worker}/schedule", body)["collisions"]
+
+    def count_waiting(collisions):
+        return sum(collision["temporary_room_id"] is None for collision in collisions)
+
+    # Every room is now cleaned in hours, so room 11's two workers can fill it.
+    sql("update room set cleaning_nights = null, cleaning_hours = 10")
+    assert rotate(21, 0, 14, 14) == [] and rotate(22, 14, 14, 14) == []
+    assert 11 in listed_ids("/workers/22/compatible-rooms")
+    assert listed_ids("/rooms/11/compatible-workers") == []
+    first = call(MANAGER, "GET", f"/cleanings?date={start + timedelta(14)}")["items"][0]
+    assert (first["leaving_worker_id"], first["arriving_worker_id"]) == (21, 22), first
+    assert len(call(MANAGER, "GET", f"/cleanings?date={start + timedelta(13)}")["items"]) > 90
+
+    # A later check-out costs the last night of each stretch, until the cleaning is shorter.
+    assert len(rotate(21, 0, 14, 14, check_out_hour=9)) == 26
+    call(MANAGER, "PUT", "/rooms/11/cleaning", {"cleaning_hours": 9})
+    assert call(acme, "GET", "/collisions?worker_id=21")["items"] == []
+    assert try_call("PUT", "/rooms/11/cleaning", {"cleaning_nights": 7}, PORTS[0]) == 409
+
+    # Workers with long hours fill the camp. The last one's shorter hours then have it all searched.
+    for worker in range(31, 61, 2):
+        waiting = count_waiting(rotate(worker, 0, 1, 0, check_in_hour=12, check_out_hour=17))
+        if waiting == 26 * 15:
+            break
+    assert waiting == 26 * 15, waiting
+    assert count_waiting(rotate(worker, 0, 1, 0)) == 26 * 13
+
+
+def try_call(method, path, body, port):
+    try:
+        return call(MANAGER, method, path, body, port)
+    except urllib.error.HTTPError as refusal:
+        return refusal.code
 
 
 def check_names_and_withdrawing():
-    def try_call(method, path, body, port):
-        try:
-            return call(MANAGER, method, path, body, port)
-        except urllib.error.HTTPError as refusal:
-            return refusal.code
-
     # Nobody is left waiting, or they'd be lent the new room.
     waiting = sql("select distinct worker_id from booking where room_id is null and regular_room_id is not null")
     for worker in waiting.split():
