@@ -35,6 +35,9 @@ fn open_bookings(manager: Manager, now: Now) -> sql.Rows<Bookings> {
 // Each worker, with each room that they fit. They fit if all of their open nights are a
 // cleaning away from everyone who has the room, and from the nights that its regulars are waiting
 // to get back. That's a lot of pairs, so always ask about one worker or one room.
+//
+// The `offset` makes Postgres look up each night's neighbors. Left alone, it compares all of the
+// worker's nights with all of the room's, which takes too long in a large camp.
 fn fits(manager: Manager, now: Now) -> sql.Rows<Fit> {
   (bookings, open) = (access.bookings_for_manager(manager), open_bookings(manager, now))
   """
@@ -54,7 +57,8 @@ fn fits(manager: Manager, now: Now) -> sql.Rows<Fit> {
       where booking.worker_id <> worker.id and exists (
         select 1 from {open} other
         where other.employer_id = worker.employer_id and other.worker_id = worker.id
-          and {access.are_too_near}))
+          and {access.are_too_near}
+        offset 0))
     """
 }
 
