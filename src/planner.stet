@@ -39,9 +39,15 @@ pub fn reschedule(edit tx: Tx, turn: Turn, worker: Subject) {
   upcoming = upcoming_bookings(turn, worker)
   open = upcoming.where(access.is_open(turn.now))
   var freed = release(edit tx, open.where("night <> all({dates(wanted)}::date[])"))
-  freed += change_hours(edit tx, turn, worker, open)
+
+  new = worker.sleeper()
+  outdated =
+    open.where("check_in_hour <> {new.check_in_hour} or check_out_hour <> {new.check_out_hour}")
+  has_new_hours = tx.one<Int>("select id from {outdated} limit 1") is not none
+  if has_new_hours { freed += change_hours(edit tx, turn, worker, outdated) }
+
   booked = Set.of(tx.all<Night>("select {night_number} from {upcoming}"))
-  settle(edit tx, turn, freed, worker, wanted.filter(night => not booked.has(night)))
+  settle(edit tx, turn, freed, worker, wanted.filter(night => not booked.has(night)), has_new_hours)
 }
 
 // Books all of the worker's open nights again, once their regular room has changed.
@@ -49,7 +55,7 @@ pub fn rehouse(edit tx: Tx, turn: Turn, worker: Subject) {
   open = upcoming_bookings(turn, worker).where(access.is_open(turn.now))
   nights = tx.all<Night>("select {night_number} from {open} order by night")
   freed = release(edit tx, open)
-  settle(edit tx, turn, freed, worker, nights)
+  settle(edit tx, turn, freed, worker, nights, has_new_hours: false)
 }
 
 // Hands out any space that a change to this room's cleaning has made.
@@ -62,11 +68,18 @@ pub fn fill_room(edit tx: Tx, turn: Turn, room_id: RoomId) {
 //
 // The order decides who gets a room that two people want. A room's regulars come before guests, and
 // in each of those groups the worker whose schedule changed comes last.
-fn settle(edit tx: Tx, turn: Turn, freed: [RoomId], worker: Subject, nights: [Night]) {
+fn settle(
+  edit tx: Tx,
+  turn: Turn,
+  freed: [RoomId],
+  worker: Subject,
+  nights: [Night],
+  has_new_hours: Bool,
+) {
   vacated = bring_back_regulars(edit tx, turn, freed)
   if worker.regular_room_id is some(room_id) {
     collisions = book_regular_room(edit tx, turn, worker, room_id, nights)
-    offer_to_waiting(edit tx, turn, vacated)
+    offer_to_waiting(edit tx, turn, vacated, if has_new_hours { worker.id } else { none })
     book_temporary_rooms(edit tx, turn, worker, collisions)
   } else {
     offer_to_waiting(edit tx, turn, vacated)
@@ -78,32 +91,24 @@ fn settle(edit tx: Tx, turn: Turn, freed: [RoomId], worker: Subject, nights: [Ni
 
 // ## The worker's new hours
 
-data KeptNight is Row { night: Night, room_id: RoomId? }
-
-// Gives the worker's `open` nights their schedule's hours, and drops any that would then not fit
-// its room. Returns the rooms where that may have made space, for them or for anyone else.
+// Gives the worker's `outdated` nights their schedule's hours, and drops any that would then not
+// fit its room. Returns the rooms that those nights had, and the one that they may now go back to.
 fn change_hours(
   edit tx: Tx,
   turn: Turn,
   worker: Subject,
-  open: sql.Writable<Bookings, sql.Everyone>,
+  outdated: sql.Writable<Bookings, sql.Everyone>,
 ) -> List<RoomId> {
   new = worker.sleeper()
-  outdated =
-    open.where("check_in_hour <> {new.check_in_hour} or check_out_hour <> {new.check_out_hour}")
-  if tx.one<Int>("select id from {outdated} limit 1") is none { return [] }
-
   misfits = find_misfits(edit tx, turn, outdated.read_only(), new)
   var rooms = Set.of(release(edit tx, outdated.where("id = any({misfits})")))
-  kept = tx.execute_all<KeptNight>("""
+  kept = tx.execute_all<RoomId?>("""
     update {outdated} set check_in_hour = {new.check_in_hour}, check_out_hour = {new.check_out_hour}
-    returning {night_number} as night, room_id
+    returning room_id
     """)
 
-  rooms.add(worker.regular_room_id else return [])
-  rooms.extend(kept.filter_map(booking => booking.room_id))
-  waiting = kept.filter(booking => booking.room_id is none).map(booking => booking.night)
-  rooms.extend(find_rooms_that_now_fit(edit tx, turn, new, waiting))
+  rooms.extend(kept.filter_map(room => room))
+  if worker.regular_room_id is some(room_id) { rooms.add(room_id) }
   rooms.keys()
 }
 
@@ -120,25 +125,6 @@ fn find_misfits(edit tx: Tx, turn: Turn, bookings: sql.Rows<Bookings>, new: Slee
       select count(*) from {access.bookings_for_planner(turn)} other
       where other.room_id = room.id and {access.are_too_near})
     """)
-}
-
-// With new hours, a night that's `waiting` may fit a room in which nothing has changed.
-fn find_rooms_that_now_fit(
-  edit tx: Tx,
-  turn: Turn,
-  worker: Sleeper,
-  waiting: [Night],
-) -> List<RoomId> {
-  if waiting.is_empty() { return [] }
-
-  rooms = tx.all<Room>("select * from {access.rooms()} where cleaning_hours is not null")
-  load_calendars(edit tx, turn, rooms, waiting).filter_map(calendar => {
-    if waiting.any(night => calendar.is_free_for(worker, night)) {
-      some(calendar.room_id)
-    } else {
-      none
-    }
-  })
 }
 
 // ## The worker's new nights
@@ -172,7 +158,7 @@ fn book_temporary_rooms(edit tx: Tx, turn: Turn, worker: Subject, nights: [Night
 
 // ## Earlier collisions
 // These are taken in the order that they were booked. Each change leaves none that could be mended,
-// so only a room that has just been freed can help.
+// so only a room that has just been freed can help, unless the worker has new hours.
 
 // Moves workers back to their regular rooms, wherever those are now free or would be once the
 // guests there went back too. Returns every room in which a night was freed.
@@ -191,18 +177,38 @@ fn bring_back_regulars(edit tx: Tx, turn: Turn, freed: [RoomId]) -> List<RoomId>
   Set.of(freed + chosen.filter_map(booking => booking.room_id)).keys()
 }
 
-// Lends these rooms for any collisions that have no room yet.
-pub fn offer_to_waiting(edit tx: Tx, turn: Turn, room_ids: [RoomId]) {
+// Lends these rooms for any collisions that have no room yet. A worker `with_new_hours` may now fit
+// any room that's cleaned in hours, so they alone are offered those too.
+pub fn offer_to_waiting(
+  edit tx: Tx,
+  turn: Turn,
+  room_ids: [RoomId],
+  with_new_hours: WorkerId? = none,
+) {
   if room_ids.is_empty() { return }
   waiting = load_waiting(edit tx, turn)
   if waiting.is_empty() { return }
 
-  rooms = load_rooms_to_lend(edit tx, turn, access.rooms().where("id = any({room_ids})"))
+  var offered = access.rooms().where("id = any({room_ids})")
+  if waiting.any(booking => booking.worker.worker_id == with_new_hours) {
+    offered = access.rooms().where("id = any({room_ids}) or cleaning_hours is not null")
+  }
+
+  rooms = load_rooms_to_lend(edit tx, turn, offered)
   var calendars = load_calendars(edit tx, turn, rooms, waiting.map(booking => booking.night))
+  freed = room_ids.filter_map(id => calendars.find_where(calendar => calendar.room_id == id))
   var moves = Map<RoomId, List<Int>>()
-  for bookings in waiting.chunks_by(booking => booking.worker) {
+  for chunk in waiting.chunks_by(booking => booking.worker) {
+    worker = chunk[0].worker
+
+    // In a full camp, it would take too long to try every room for everyone who's waiting.
+    bookings = chunk.filter(booking => {
+      worker.worker_id == with_new_hours
+        or freed.any(at => calendars[at].is_free_for(worker, booking.night))
+    })
+
     nights = bookings.map(booking => booking.night)
-    for at, lent in lending.lend(edit calendars, bookings[0].worker, nights) {
+    for at, lent in lending.lend(edit calendars, worker, nights) {
       if lent is some(room_id) { moves.get_or_insert(room_id, []).push(bookings[at].id) }
     }
   }

@@ -412,6 +412,21 @@ test "a waiting worker's new hours may fit a room in which nothing has changed" 
   })
 }
 
+test "one change of hours may house both its own worker and another who's waiting" {
+  with_server(() => {
+    (acme, a, b) = (new_employer("Acme"), new_same_day_room("A"), new_same_day_room("B", 12))
+    _ = new_regular(acme, "Ann", a, [stretch(5, 5)])
+    _ = new_regular(acme, "Bo", b, [stretch(2, 4)])
+    (cy, di) = (new_regular(acme, "Cy", a, []), new_regular(acme, "Di", b, []))
+    _ = put_schedule(acme, cy, [], [1, 5], check_out: 17)
+    _ = put_schedule(acme, di, [], [2, 5])
+    expect (chart(cy), chart(di)) == ("A...?", ".?..?")
+
+    _ = put_schedule(acme, cy, [], [1, 5], check_in: 20)
+    expect (chart(cy), chart(di)) == ("A...B", ".A..?")
+  })
+}
+
 test "the cleaning after a closed night goes by the hours that it had" {
   with_server(() => {
     (acme, a) = (new_employer("Acme"), new_same_day_room("A"))

@@ -168,7 +168,18 @@ def check_same_day_turnover(acme, start):
         if waiting == 26 * 15:
             break
     assert waiting == 26 * 15, waiting
+
+    # A crowd is waiting for the same nights. Nearly every room then fits that worker, and none of them.
+    crowd = f"generate_series(200001, {200000 + ROOMS // 10}) n"
+    sql(f"""
+        insert into worker (id, employer_id, name, regular_room_id)
+          select n, 1, 'Crowd ' || n, regular_room_id from {crowd}, worker where id = {worker};
+        insert into booking (employer_id, worker_id, night, regular_room_id, check_in_hour, check_out_hour)
+          select 1, n, night, regular_room_id, 12, 17 from {crowd}, booking
+          where employer_id = 1 and worker_id = {worker} and room_id is null order by n, night;
+        analyze booking""")
     assert count_waiting(rotate(worker, 0, 1, 0)) == 26 * 13
+    assert count_waiting(call(acme, "GET", "/collisions?worker_id=200001")["items"]) == 26 * 15
 
 
 def try_call(method, path, body, port):
