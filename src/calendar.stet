@@ -134,6 +134,18 @@ pub fn Calendar.in_the_way(self, worker: Sleeper, night: Night) -> List<(WorkerI
   reach = @cleaning.reach()
   var found = List<(WorkerId, Night)>()
   for day in night - reach..night + reach + 1 {
+    // It has just those who are in the way before this day. Without this, the proof is a long
+    // search.
+    invariant every id: WorkerId {
+      every taken: Night {
+        found.has((id, taken))
+          == (taken < day
+            and @sleepers.get(taken) is some(other)
+            and other.worker_id == id
+            and @cleaning.keeps_out(worker, night, other, taken))
+      }
+    }
+
     if Night.of(day) is some(near)
         and @sleepers.get(near) is some(other)
         and @cleaning.is_too_near(worker, night, other, near) {
