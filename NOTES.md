@@ -1,18 +1,21 @@
 # Notes
 
 ## Open questions about the spec
-None.
+- Should a new rate ever reach nights that are past or closed? The ticket says that it takes effect at once and that bills charge it, but it doesn't name rules 5 and 7, so those nights keep the rate that they had. **A mistyped rate therefore can't be corrected for a night that has already closed.**
+- Should a bill list its rates when its nights have more than one? Its format is unchanged, so it shows one rate, and a line's amount is then not just its nights times that.
 
 ## Rules that must always hold
 1. No room holds two workers on one night.
 2. Between one worker's check-out and another's check-in, a room gets its whole cleaning time, as that stood when the later night closed.
 3. Nobody loses a room because someone else's schedule or hours changed, or because a room's cleaning did.
 4. A worker who has a regular room sleeps there whenever it's free, or would be if the guests in the way went back to theirs. They go without a room only when none is free. Rule 7 comes first.
-5. An employer is billed once for each night that one of its workers had a room, and for nothing else. Past nights never change, and nor do their hours.
+5. An employer is billed once for each night that one of its workers had a room, and for nothing else. Past nights never change, and nor do their hours or what they cost.
 6. An employer never sees or changes another's workers or bills.
-7. From 18:00 on its own date, a night that has a room is closed. It keeps that room and its hours, and is billed once, whatever anyone changes afterwards.
+7. From 18:00 on its own date, a night that has a room is closed. It keeps that room, its hours and its rate, and is billed once, whatever anyone changes afterwards.
 8. No new room has a name that looks like another's, even when both are sent at once.
 9. No worker or night is ever left with a withdrawn room.
+10. Changing one employer's rate changes nothing for any other employer.
+11. A change of rate moves nobody, and changes no schedule.
 
 ## Other rules
 - The camp's time zone is America/Edmonton. Tonight can be added until midnight. Until then, a night with no room can be dropped or get one, and after 18:00 it closes as soon as it has one.
@@ -25,7 +28,8 @@ None.
 - A change of cleaning is refused if an open night that has the room would be too near another worker's night there, even a past one. Two nights that are each past or closed aren't judged again. A new night is judged against both, so after a longer cleaning is set, even the worker who's in the room may not be able to add the next night there.
 - Where changed hours or a changed cleaning make space, displaced workers go back and waiting ones get rooms at once, in the usual order. That includes the worker whose hours changed.
 - Housekeeping's list has a room on the date that its sleeper leaves it, even for another room, and only on that date, however many cleaning nights it has. Its "today" moves on at the camp's midnight.
-- An employer has one nightly rate, which is set when it's added and can't be changed.
+- A night costs the rate that its employer had when it closed. So a new rate applies to every open night, however long ago it was booked. After 18:00, that includes tonight just for workers who get their room after the change.
+- A bill shows the rate that its employer had at 18:00 on the month's last day, or the current one until then. So a final bill always reads the same.
 - In a full camp, a schedule is still saved. A night with no room is listed as a collision, isn't billed, and gets the first room that comes free. It reserves nothing, so a later change may take a free night beside it and keep it out.
 - A rotation may begin in the past, which only sets its rhythm. An extra night can't be added once it has passed. An extra night inside a rotation counts once.
 - A worker's rotations can't overlap, and a schedule reaches at most 731 nights past tonight.
