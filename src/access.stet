@@ -79,6 +79,19 @@ pub fn visible_employers(viewer: Viewer) -> sql.Rows<Employers> {
   Employers.readable(viewer.caller.owner())
 }
 
+// The database adds these itself, whenever an employer's rate changes.
+pub type FormerRates {}
+
+FormerRates is tables.OfMember {
+  name = "former_rate"
+  member_column = "employer_id"
+}
+
+pub fn visible_former_rates(viewer: Viewer) -> sql.Rows<FormerRates> {
+  if viewer.staff is some(manager) { return FormerRates.whole().for_staff(manager).read_only() }
+  FormerRates.readable(viewer.caller.owner())
+}
+
 // ## Rooms
 
 pub type Rooms {}

@@ -1,4 +1,5 @@
-// Each employer's monthly bill. It's worked out from past bookings, which never change.
+// Each employer's monthly bill. It's worked out from past bookings and their rates, which never
+// change.
 import error
 import format
 import json { Json }
@@ -11,6 +12,7 @@ import ./access { Viewer }
 import ./calendar { RoomId, WorkerId }
 import ./clock
 import ./employers { Dollars, Employer, NightlyRate }
+import ./rates { Rates }
 import ./schedule { Night }
 
 pub fn add_routes(edit router: http.Router<Text>) {
@@ -22,62 +24,72 @@ type NightsInMonth = Int where 1 <= it <= 31
 // One worker's bookings. The two lists are in the same order.
 data Booked is Row { worker_id: WorkerId, worker: Text, nights: List<Night>, rooms: List<RoomId?> }
 
-// How many of the bookings had a room on a night of the month that's over.
+// Whether the booking had a room, on a night of the month that's over.
+spec fn Booked.is_billed(self, at: Int, month: YearMonth, finished: Date) -> Bool {
+  @rooms.get(at) is some(some(_))
+    and @nights.get(at) is some(night)
+    and Date.from_day_number(night).year_month() == month
+    and Date.from_day_number(night) <= finished
+}
+
+// How many of the bookings are billed.
 spec fn Booked.occupied(self, month: YearMonth, finished: Date) -> Int {
-  range_list(0, @nights.size).count(at => {
-    date = Date.from_day_number(@nights[at])
-    @rooms.get(at) is some(some(_)) and date.year_month() == month and date <= finished
+  range_list(0, @nights.size).count(at => @is_billed(at, month, finished))
+}
+
+// What those cost, in cents.
+spec fn Booked.cost(self, month: YearMonth, finished: Date, rates: Rates) -> Int {
+  range_list(0, @nights.size).sum(at => {
+    if @is_billed(at, month, finished) { rates.on(@nights[at]).units } else { 0 }
   })
 }
 
-// Each worker who had such a night, and how many they had.
-spec fn billable(workers: [Booked], month: YearMonth, finished: Date) -> [(WorkerId, Int)] {
-  workers
-    .filter(booked => booked.occupied(month, finished) > 0)
-    .map(booked => (booked.worker_id, booked.occupied(month, finished)))
+// Each worker who had such a night, how many they had, and what those cost.
+spec fn billable(
+  workers: [Booked],
+  month: YearMonth,
+  finished: Date,
+  rates: Rates,
+) -> [(WorkerId, Int, Int)] {
+  workers.filter(booked => booked.occupied(month, finished) > 0).map(booked => {
+    (booked.worker_id, booked.occupied(month, finished), booked.cost(month, finished, rates))
+  })
 }
 
-fn Booked.count_occupied(self, month: YearMonth, finished: Date) -> Size {
-  claim result == @occupied(month, finished)
+// Returns how many nights are billed, and what they cost.
+fn Booked.charge(self, month: YearMonth, finished: Date, rates: Rates) -> (Size, Dollars) {
+  claim result.0 == @occupied(month, finished)
+  claim result.1.units == @cost(month, finished, rates)
 
   (first, last) = (month.first_day().day_number(), min(month.last_day(), finished).day_number())
-  var count = 0
+  var count = 0, amount: Dollars = 0
   for at, night in @nights {
-    if @rooms[at] is not none and first <= night <= last { count += 1 }
+    if @rooms[at] is not none and first <= night <= last {
+      count += 1
+      amount += rates.on(night)
+    }
   }
 
-  count
+  (count, amount)
 }
 
-data Stay { worker_id: WorkerId, worker: Text, nights: NightsInMonth }
 data Line { worker_id: WorkerId, worker: Text, nights: NightsInMonth, amount: Dollars }
 data Charges { lines: List<Line>, nights: Int, total: Dollars }
 
-fn charge(stays: [Stay], rate: NightlyRate) -> Charges {
-  // There's a line for each worker, at the rate for each of their nights.
-  claim result.lines.size == stays.size
-  claim every i, line in result.lines {
-    line.worker_id == stays[i].worker_id
-      and line.nights == stays[i].nights
-      and line.amount.units == rate.units * stays[i].nights
-  }
-
-  // The total is just what the nights cost, and is what the lines add up to.
-  claim result.nights == stays.sum(stay => stay.nights)
-  claim result.total.units == rate.units * result.nights
-  claim result.total.units == result.lines.sum(line => line.amount.units)
-
+fn charge(workers: [Booked], month: YearMonth, finished: Date, rates: Rates) -> Charges {
   var charges = Charges { lines: [], nights: 0, total: 0 }
-  for stay in stays {
-    amount = rate * stay.nights
-    charges.lines.push(Line {
-      worker_id: stay.worker_id,
-      worker: stay.worker,
-      nights: stay.nights,
-      amount,
-    })
+  for booked in workers {
+    (nights, amount) = booked.charge(month, finished, rates)
+    if nights > 0 {
+      charges.lines.push(Line {
+        worker_id: booked.worker_id,
+        worker: booked.worker,
+        nights,
+        amount,
+      })
+    }
 
-    charges.nights += stay.nights
+    charges.nights += nights
     charges.total += amount
   }
 
@@ -85,49 +97,52 @@ fn charge(stays: [Stay], rate: NightlyRate) -> Charges {
 }
 
 data Bill is Json {
-  employer: Employer,
+  employer: Employer,  // With the rate of the month's last night.
   month: YearMonth,
   is_final: Bool,  // The month's last night is over. Until then, the bill has its nights so far.
   charges: format.Flat<Charges>,
 }
 
 // `finished` is the last night that's over.
-fn make_bill(take employer: Employer, month: YearMonth, finished: Date, workers: [Booked]) -> Bill {
-  // The employer that it names pays its own rate for each occupied night, and for nothing else.
-  claim result.employer == employer and result.month == month
+fn make_bill(
+  take employer: Employer,
+  rates: Rates,
+  month: YearMonth,
+  finished: Date,
+  workers: [Booked],
+) -> Bill {
+  claim result.employer.id == employer.id and result.employer.name == employer.name
+  claim result.employer.nightly_rate == rates.on(month.last_day().day_number())
+  claim result.month == month
+
+  // The employer pays each occupied night's rate, and for nothing else.
   claim result.charges.value.nights == workers.sum(booked => booked.occupied(month, finished))
   claim result.charges.value.total.units
-    == employer.nightly_rate.units * result.charges.value.nights
+    == workers.sum(booked => booked.cost(month, finished, rates))
 
   // Each worker who had such a night has a line for their own nights, and nobody else has one.
-  claim result.charges.value.lines.map(line => (line.worker_id, Int(line.nights)))
-    == billable(workers, month, finished)
-  claim every line in result.charges.value.lines {
-    line.amount.units == employer.nightly_rate.units * line.nights
-  }
+  claim result.charges.value.lines.map(
+    line => (line.worker_id, Int(line.nights), line.amount.units)
+  ) == billable(workers, month, finished, rates)
+  claim result.charges.value.total.units
+    == result.charges.value.lines.sum(line => line.amount.units)
 
   // It's final just when no night of the month is still to end.
   claim result.is_final == every date: Date {
     if date.year_month() == month { date <= finished }
   }
 
-  var stays = List<Stay>()
-  for at, booked in workers {
-    invariant stays.map(stay => (stay.worker_id, Int(stay.nights)))
-      == billable(workers[..at], month, finished)
-
-    nights = booked.count_occupied(month, finished)
-    if nights > 0 {
-      stays.push(Stay { worker_id: booked.worker_id, worker: booked.worker, nights })
-    }
+  Bill {
+    employer: Employer { ..employer, nightly_rate: rates.on(month.last_day().day_number()) },
+    month,
+    is_final: month.last_day() <= finished,
+    charges: format.Flat(charge(workers, month, finished, rates)),
   }
-
-  charges = charge(stays, employer.nightly_rate)
-  Bill { employer, month, is_final: month.last_day() <= finished, charges: format.Flat(charges) }
 }
 
 fn show_bill(viewer: Viewer, edit tx: Tx, id: Int, month: YearMonth) -> Bill {
   employer = error.found(tx.find<Employer>(access.visible_employers(viewer), id))
+  its_rates = rates.load(viewer, edit tx, employer, month.first_day())
   finished = clock.last_finished_night(edit tx)
   workers = tx.all<Booked>("""
     select worker.id as worker_id, worker.name as worker,
@@ -139,5 +154,5 @@ fn show_bill(viewer: Viewer, edit tx: Tx, id: Int, month: YearMonth) -> Bill {
     group by worker.id, worker.name order by worker.id
     """)
 
-  make_bill(employer, month, finished, workers)
+  make_bill(employer, its_rates, month, finished, workers)
 }

@@ -299,5 +299,28 @@ pub Migrations is db.Schema {
         """,
     ),
     db_rules.drop("cleaning_nights_are_fixed"),
+    // A rate may now change, since the old one is kept for the nights whose 18:00 has come. If it
+    // changes again before the next 18:00, no night began at the rate in between.
+    db.step(
+      "keep_former_rates",
+      """
+        create table former_rate (
+          employer_id bigint not null references employer,
+          last_night date not null,
+          nightly_rate numeric(7, 2) not null,
+          primary key (employer_id, last_night));
+        create function last_evening() returns date language sql
+          return (clock_timestamp() at time zone 'America/Edmonton' - interval '18 hours')::date;
+        create function keep_former_rate() returns trigger language plpgsql as 'begin
+          insert into former_rate values (old.id, last_evening(), old.nightly_rate) on conflict do nothing;
+          return null;
+          end';
+        create trigger keep_former_rate after update on employer
+          for each row when (new.nightly_rate <> old.nightly_rate) execute function keep_former_rate()
+        """,
+    ),
+    db_rules.on_update("former_rate_is_not_changed", "former_rate", "false"),
+    db_rules.on_delete("former_rate_is_not_removed", "former_rate", "false"),
+    db_rules.drop("nightly_rate_is_fixed"),
   ]
 }

@@ -2,6 +2,7 @@
 import keys
 import sql
 import server/scenarios
+import server/test_db
 import ./schedule { Rotation }
 import ./scenes {
   date, is_refused_by, is_transaction_refused_by, let_pass, new_employer, new_regular, new_room,
@@ -196,10 +197,22 @@ test "the database refuses to book a night twice, or to change a past one" {
   })
 }
 
-test "the database refuses to change a rate under the nights that are booked" {
+test "the database keeps the rate of the nights that have begun, whoever changes it" {
   with_camp(() => {
-    expect is_refused_by("nightly_rate_is_fixed", "update employer set nightly_rate = 1")
     run_transaction(["update employer set name = 'Apex'", "update room set name = name || '1'"])
+    expect test_db.rows("select * from former_rate").is_empty()
+
+    run_transaction([
+      "update employer set nightly_rate = 1",
+      "update employer set nightly_rate = 2",
+    ])
+    expect test_db.rows("select * from former_rate") == [["1", "2027-03-02", "150.50"]]
+    expect is_refused_by("former_rate_is_not_changed", "update former_rate set nightly_rate = 1")
+    expect is_refused_by("former_rate_is_not_removed", "delete from former_rate")
+
+    // Ann had two nights at the old rate, and two at the new one.
+    let_pass(72h)
+    expect scenes.manager().get("/employers/1/bills/2027-03").json_at("total") == "305.00"
   })
 }
 
