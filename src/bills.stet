@@ -21,8 +21,14 @@ pub fn add_routes(edit router: http.Router<Text>) {
 
 type NightsInMonth = Int where 1 <= it <= 31
 
-// One worker's bookings. The two lists are in the same order.
-data Booked is Row { worker_id: WorkerId, worker: Text, nights: List<Night>, rooms: List<RoomId?> }
+// One worker's bookings. The lists are in the same order.
+data Booked is Row {
+  worker_id: WorkerId,
+  worker: Text,
+  nights: List<Night>,
+  rooms: List<RoomId?>,
+  late_rates: List<NightlyRate?>,  // For a night that got its room after 18:00, the rate just then.
+}
 
 // Whether the booking had a room, on a night of the month that's over.
 spec fn Booked.is_billed(self, at: Int, month: YearMonth, finished: Date) -> Bool {
@@ -37,10 +43,16 @@ spec fn Booked.occupied(self, month: YearMonth, finished: Date) -> Int {
   range_list(0, @nights.size).count(at => @is_billed(at, month, finished))
 }
 
-// What those cost, in cents.
+spec fn Booked.rate_at(self, at: Int, rates: Rates) -> NightlyRate {
+  require 0 <= at < @nights.size
+
+  if @late_rates.get(at) is some(some(rate)) { rate } else { rates.on(@nights[at]) }
+}
+
+// What the billed nights cost, in cents.
 spec fn Booked.cost(self, month: YearMonth, finished: Date, rates: Rates) -> Int {
   range_list(0, @nights.size).sum(at => {
-    if @is_billed(at, month, finished) { rates.on(@nights[at]).units } else { 0 }
+    if @is_billed(at, month, finished) { @rate_at(at, rates).units } else { 0 }
   })
 }
 
@@ -66,7 +78,7 @@ fn Booked.charge(self, month: YearMonth, finished: Date, rates: Rates) -> (Size,
   for at, night in @nights {
     if @rooms[at] is not none and first <= night <= last {
       count += 1
-      amount += rates.on(night)
+      amount += @late_rates[at] else rates.on(night)
     }
   }
 
@@ -146,7 +158,8 @@ fn show_bill(viewer: Viewer, edit tx: Tx, id: Int, month: YearMonth) -> Bill {
   finished = clock.last_finished_night(edit tx)
   workers = tx.all<Booked>("""
     select worker.id as worker_id, worker.name as worker,
-      array_agg(booking.night - date '1970-01-01') as nights, array_agg(booking.room_id) as rooms
+      array_agg(booking.night - date '1970-01-01') as nights, array_agg(booking.room_id) as rooms,
+      array_agg(booking.late_rate) as late_rates
     from {access.visible_bookings(viewer)}
       join {access.visible_workers(viewer)} on worker.id = booking.worker_id
     where booking.employer_id = {id}

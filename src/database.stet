@@ -322,5 +322,20 @@ pub Migrations is db.Schema {
     db_rules.on_update("former_rate_is_not_changed", "former_rate", "false"),
     db_rules.on_delete("former_rate_is_not_removed", "former_rate", "false"),
     db_rules.drop("nightly_rate_is_fixed"),
+    // A night that gets its room after 18:00 closes then, and the rate may have changed since. So
+    // it has a rate of its own, which the rules on closed and past nights keep as it is.
+    db.step(
+      "give_late_nights_rates",
+      """
+        alter table booking add late_rate numeric(7, 2);
+        create function set_late_rate() returns trigger language plpgsql as 'begin
+          new.late_rate := (select nightly_rate from employer where id = new.employer_id);
+          return new;
+          end';
+        create trigger set_late_rate before insert or update of room_id on booking
+          for each row when (new.room_id is not null and new.night <= last_evening())
+          execute function set_late_rate()
+        """,
+    ),
   ]
 }

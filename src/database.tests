@@ -216,6 +216,23 @@ test "the database keeps the rate of the nights that have begun, whoever changes
   })
 }
 
+test "the database gives a night that gets its room after 18:00 the rate of that moment" {
+  with_camp(() => {
+    scenes.wait_for_time(5, "18:00")
+    run_transaction(["update employer set nightly_rate = 1", move(2, 5, room: 2)])
+    run_transaction(["update employer set nightly_rate = 20", insert(1, 5, room: 1)])
+    run_sql("update employer set nightly_rate = 300")
+    expect is_refused_by(
+      "closed_night_is_not_changed",
+      "update booking set late_rate = 0 where night = '2027-03-05'",
+    )
+
+    let_pass(24h)
+    bill = scenes.manager().get("/employers/1/bills/2027-03")
+    expect (bill.json_at("lines.0.amount"), bill.json_at("lines.1.amount")) == ("622.00", "1.00")
+  })
+}
+
 test "the database refuses a cleaning that doesn't fit, until the later night has closed" {
   with_camp(() => {
     _ = scenes.new_same_day_room("C")
