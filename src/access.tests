@@ -13,12 +13,15 @@ fn set_up_employer(name: Str) -> Customer {
   // Without a spare, a worker would be waiting, and would rightly be lent the next employer's room.
   (room, _) = (scenes.new_room("Room {name[0]}"), scenes.new_room("Spare {name[0]}"))
   _ = scenes.set_cleaning(room, 1, "nights")
+  _ = scenes.new_room("Unused {name[0]}")  // The test needs one that can be withdrawn.
   for i in 1..=2 {
     worker = scenes.new_regular(employer, "{name}'s worker {i}", room, [])
     _ = scenes.put_schedule(employer, worker, [scenes.stretch(1, 3)], [5])
   }
 
-  _ = employer.get("/employers/{employer.get("/employers").int_at("items.0.id")}/bills/2027-03")
+  id = employer.get("/employers").int_at("items.0.id")
+  _ = scenes.set_rate(id, "199.50")
+  _ = employer.get("/employers/{id}/bills/2027-03")
 
   Customer {
     people: [employer],
@@ -26,6 +29,7 @@ fn set_up_employer(name: Str) -> Customer {
     staff_only: [
       "POST /employers",
       "POST /employers/:id/token",
+      "PUT /employers/:id/rate",
       "/rooms/*",
       "/cleanings",
       "/workers/:id/room",

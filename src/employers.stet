@@ -1,4 +1,4 @@
-// The manager adds employers, and hands out their tokens.
+// The manager adds employers, changes their rates, and hands out their tokens.
 import error
 import json { Json }
 import sql { Row }
@@ -13,6 +13,7 @@ import ./access { Employers, Manager, Viewer }
 pub fn add_routes(edit router: http.Router<Text>) {
   router.change("POST /employers", add_employer)
   router.read("GET /employers", list_employers)
+  router.change("PUT /employers/:id/rate", change_rate, key: :ignored)
 
   // A token is never stored, so a retry can't be sent the same one. It gets a new one.
   router.change("POST /employers/:id/token", replace_token, key: :ignored)
@@ -38,6 +39,18 @@ fn add_employer(manager: Manager, edit tx: Tx, new: NewEmployer) -> Created<Empl
 
 fn list_employers(viewer: Viewer, paging: owned.Wanted<1000>) -> Page<Employer> {
   db.page<Employer>(access.visible_employers(viewer), "id", paging.page())
+}
+
+data NewRate is Json { nightly_rate: NightlyRate }
+
+// The database keeps the old rate for the nights that are past or closed.
+fn change_rate(manager: Manager, edit tx: Tx, id: Int, new: NewRate) -> Employer {
+  // A night is given its room either before this or after it, and never across it.
+  _ = access.take_turn(edit tx)
+  error.found(tx.execute_one<Employer>("""
+    update {access.employers_for_manager(manager)} set nightly_rate = {new.nightly_rate}
+    where id = {id} returning *
+    """))
 }
 
 // The employer's last token stops working.

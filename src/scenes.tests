@@ -33,6 +33,10 @@ pub fn new_employer(name: Str, rate: Str = "150.50") -> TestClient {
   with_token(name, manager().post("/employers/{id}/token", "").text_at("token"))
 }
 
+pub fn set_rate(employer: Int, rate: Str) -> Reply {
+  manager().put("/employers/{employer}/rate", "\{\"nightly_rate\":{rate}}")
+}
+
 pub fn new_worker(employer: TestClient, name: Str) -> Int {
   employer.post("/workers", json.object().text("name", name).finish()).int_at("id")
 }
