@@ -1,5 +1,5 @@
-// The camp's time zone is written in clock.stet and in six of the database's rules. These tests
-// hold them all to the same moments, which are worked out by hand, in UTC.
+// The camp's time zone is written in clock.stet and in six of the database's rules and one of its
+// functions. These tests hold them all to the same moments, which are worked out by hand, in UTC.
 import keys
 import tasks
 import server/db
@@ -124,6 +124,46 @@ test "a longer cleaning that's still waiting for its turn at 18:00 isn't judged 
         expect scenes.set_cleaning(room, 1, "nights").status() == 200
       },
     )
+  })
+}
+
+fn billed_total(boundary: Boundary) -> Text {
+  wait_until(boundary.morning, 30s)
+  manager().get("/employers/1/bills/{boundary.date().year_month()}").json_at("total")
+}
+
+test "a night's rate can be changed until the same 18:00" {
+  boundary = each(Boundary.all)
+  with_server(() => {
+    (acme, night) = (new_employer("Acme"), [scenes.stretch(boundary.day(), boundary.day())])
+    (a, b) = (new_room("A"), new_room("B"))
+
+    wait_until(boundary.evening, -30s)
+    _ = new_regular(acme, "Ann", a, night)
+    expect scenes.set_rate(1, "1").status() == 200
+
+    wait_until(boundary.evening, 30s)
+    expect scenes.set_rate(1, "20").status() == 200
+    _ = new_regular(acme, "Bo", b, night)
+    expect billed_total(boundary) == "21.00"
+  })
+}
+
+test "a change of rate that's still waiting for its turn at 18:00 isn't charged tonight" {
+  with_server(() => {
+    _ = new_regular(new_employer("Acme", "185"), "Ann", new_room("A"), [scenes.stretch(2, 2)])
+    wait_until(Boundary.winter.evening, -5s)
+    scenarios.set_peer("sql", :slow(100ms))
+    until = Moment.from_ms(scenarios.checkpoint().at) + 7s
+    _ = tasks.all(
+      () => hold_turn_until(until),
+      () => {
+        _ = tasks.sleep(2s)
+        expect scenes.set_rate(1, "200").status() == 200
+      },
+    )
+
+    expect billed_total(Boundary.winter) == "185.00"
   })
 }
 

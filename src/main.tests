@@ -17,7 +17,7 @@ with scenarios
 with Keys, keys.KeyChecks = scenes.server_keys()
 
 const worker_count = 6
-const rates: List<Dollars> = [150.50, 87.13]
+const first_rates: List<Dollars> = [150.50, 87.13]
 
 data Slept { worker: Int, day: Int, room: Int?, regular: Int? }
 data Hours { check_in: Int = 18, check_out: Int = 8 }
@@ -25,6 +25,7 @@ data ModelWorker { days: Set<Int> = Set(), regular: Int? = none, hours: Hours = 
 
 data Camp {
   employers: List<TestClient>,
+  rates: List<Dollars> = first_rates,  // In the order of `employers`.
   workers: Map<Int, ModelWorker> = Map(),
   cleaning: Map<Int, Cleaning> = Map(),  // By room.
   varies_hours: Bool = false,            // New schedules have random hours.
@@ -36,6 +37,7 @@ data Camp {
   // Those that were past or closed before the last change, as they were.
   settled: List<Slept> = [],
   settled_hours: Map<(Int, Int), Hours> = Map(),  // By worker and day.
+  settled_rates: Map<(Int, Int), Dollars> = Map(),
 }
 
 data ListedNight is Json { night: Date, worker_id: Int, room_id: Int?, regular_room_id: Int? }
@@ -63,6 +65,10 @@ fn Camp.has_night(self, worker: Int, day: Int) -> Bool {
 fn Camp.hours(self, night: Slept) -> Hours {
   @settled_hours.get((night.worker, night.day))
     else (@workers.get(night.worker) else panic("it was added")).hours
+}
+
+fn Camp.rate(self, night: Slept) -> Dollars {
+  @settled_rates.get((night.worker, night.day)) else @rates[night.worker % 2]
 }
 
 // When the night begins and ends, in hours from the start of day 0.
@@ -96,7 +102,10 @@ fn Camp.settle(edit self) {
     night.day < @today or night.day == @today and @is_evening and night.room is not none
   })
 
-  for night in copy @settled { @settled_hours[(night.worker, night.day)] = @hours(night) }
+  for night in copy @settled {
+    @settled_hours[(night.worker, night.day)] = @hours(night)
+    @settled_rates[(night.worker, night.day)] = @rate(night)
+  }
 }
 
 // This leaves out those on closed nights, which can't be mended.
@@ -295,17 +304,24 @@ fn Camp.check_change(edit self, moved: Int? = none) {
 data BilledLine is Json { worker_id: Int, nights: Int, amount: Dollars }
 data Billed is Json { lines: List<BilledLine>, nights: Int, total: Dollars }
 
+fn Camp.cost(self, nights: [Slept]) -> Dollars {
+  var cost: Dollars = 0
+  for night in nights { cost += @rate(night) }
+  cost
+}
+
 fn Camp.check_bills(self) {
   let_pass(24h * (@last_day + 2))
   for i, employer in @employers {
     occupied = @nights.filter(night => night.worker % 2 == i and night.room is not none)
-    lines = occupied.map(night => night.worker).sorted().chunks_by(worker => worker).map(same => {
-      BilledLine { worker_id: same[0], nights: same.size, amount: rates[i] * same.size }
+    by_worker = occupied.sorted_by(night => night.worker)
+    lines = by_worker.chunks_by(night => night.worker).map(same => {
+      BilledLine { worker_id: same[0].worker, nights: same.size, amount: @cost(same) }
     })
 
     for client in [employer, manager()] {
       expect json.decode<Billed>(client.get("/employers/{i + 1}/bills/2027-03").body)
-        == Billed { lines, nights: occupied.size, total: rates[i] * occupied.size }
+        == Billed { lines, nights: occupied.size, total: @cost(occupied) }
     }
   }
 }
@@ -478,7 +494,7 @@ fn Camp.make_random_change(edit self, edit rng: random.Rng) {
 // The workers share three rooms. Those with even ids work for the first employer.
 fn new_camp(workers: Int = worker_count) -> Camp {
   var camp = Camp {
-    employers: [new_employer("Acme", "{rates[0]}"), new_employer("Bolt", "{rates[1]}")],
+    employers: [new_employer("Acme", "{first_rates[0]}"), new_employer("Bolt", "{first_rates[1]}")],
   }
 
   for cleaning_nights in [1, 1, 2] { camp.add_room(cleaning_nights) }
@@ -553,6 +569,43 @@ test "every rule holds as hours and cleanings change, before and after 18:00" (s
         }
 
         for ahead in -1..=2 { camp.check_housekeeping(camp.today + ahead) }
+      }
+
+      day = camp.today + 1
+    }
+
+    camp.check_bills()
+  })
+}
+
+// ## Rates that change
+
+fn Camp.change_rate(edit self, edit rng: random.Rng) {
+  schedules = @workers.keys().map(id => manager().get("/workers/{id}/schedule").body)
+  at = rng.below(@employers.size)
+  @rates[at] = first_rates[at] * rng.below(60)
+  expect scenes.set_rate(at + 1, "{@rates[at]}").status() == 200
+
+  for i, employer in @employers {
+    expect employer.get("/employers").json_at("items.0.nightly_rate") == "{@rates[i]}"
+  }
+
+  expect read_nights() == @nights
+  expect @workers.keys().map(id => manager().get("/workers/{id}/schedule").body) == schedules
+}
+
+test "each night is billed at the rate that it closed at, however rates change" (seed: u64) {
+  set_time_limit(5m)
+  with_server(() => {
+    var rng = random.new(seed), camp = Camp { ..new_camp(), last_day: 3 }
+    var day = 1
+    while day <= camp.last_day {
+      for is_evening in [false, true] {
+        camp.wait_for(max(day, camp.today), is_evening)
+        for _ in 0..6 {
+          camp.make_random_change(edit rng)
+          if rng.below(2) == 0 { camp.change_rate(edit rng) }
+        }
       }
 
       day = camp.today + 1

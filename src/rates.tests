@@ -1,4 +1,5 @@
 import keys
+import tasks
 import server/scenarios { TestClient, anonymous }
 import server/test_db
 import ./database
@@ -186,5 +187,21 @@ test "after 18:00, a new rate is charged tonight just for those who get a room a
     expect amounts() == ["185.00", "200.00", "300.00"]
     let_pass(24h)
     expect amounts() == ["585.00", "600.00", "700.00"]
+  })
+}
+
+test "changes of rate that race and fail leave one of their rates, and a closed night as it was" {
+  set_time_limit(5m)
+  with_server(() => {
+    _ = acme_with_ann(1, 2)
+    wait_for_time(1, "19:00")
+    wanted = ["200.00", "300.00"]
+    replies = simulate(() => tasks.map_index(wanted.size, i => set_rate(1, wanted[i])))
+    scenes.let_writes_end()
+
+    rate = acme_rate()
+    if replies.any(reply => reply.end is :status(200)) { expect wanted.has(rate) }
+    let_pass(48h)
+    expect [("185.00", "370.00"), ("200.00", "385.00"), ("300.00", "485.00")].has((rate, total()))
   })
 }
