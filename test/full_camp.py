@@ -136,6 +136,34 @@ def check_camp():
     check_ring(acme, start)
     check_names_and_withdrawing()
     check_same_day_turnover(acme, start)
+    check_rates(acme, start)
+
+
+def check_rates(acme, start):
+    """Each room had a sleeper all through a month that's over, and the rate then changed every day."""
+    last = (start - timedelta(3)).replace(day=1) - timedelta(1)
+    first = last.replace(day=1)
+
+    # The database refuses a past night, so its rules are off while these are added.
+    sql(f"""
+        alter table booking disable trigger user;
+        insert into booking (employer_id, worker_id, night, regular_room_id, room_id)
+          select 1, 2 * n, date '{first}' + day, n, n
+          from generate_series(1, {ROOMS}) n, generate_series(0, {last.day - 1}) day""")
+    sql(f"""
+        alter table booking enable trigger user;
+        insert into former_rate select 1, date '{first}' + day - 1, day from generate_series(1, {last.day - 1}) day""")
+    path = f"/employers/1/bills/{first:%Y-%m}"
+    bill = call(acme, "GET", path)
+    assert (bill["is_final"], bill["total"]) == (True, ROOMS * (sum(range(last.day)) + 150)), bill["total"]
+
+    # New rates race through the two copies, and leave that bill as it was.
+    rates = [0, 199.5, 200, 10000]
+    with ThreadPoolExecutor(len(rates)) as pool:
+        changed = pool.map(lambda rate, port: try_call("PUT", "/employers/1/rate", {"nightly_rate": rate}, port), rates, PORTS * 2)
+        assert [employer["nightly_rate"] for employer in changed] == rates
+    assert call(acme, "GET", "/employers")["items"][0]["nightly_rate"] in rates
+    assert call(acme, "GET", path) == bill
 
 
 def check_same_day_turnover(acme, start):
