@@ -49,6 +49,10 @@ spec fn Booked.rate_at(self, at: Int, rates: Rates) -> NightlyRate {
   if @late_rates.get(at) is some(some(rate)) { rate } else { rates.on(@nights[at]) }
 }
 
+spec fn Booked.has_one_rate(self, rates: Rates) -> Bool {
+  rates.former.is_empty() and every rate in @late_rates { rate is none or rate == rates.current }
+}
+
 // What the billed nights cost, in cents.
 spec fn Booked.cost(self, month: YearMonth, finished: Date, rates: Rates) -> Int {
   range_list(0, @nights.size).sum(at => {
@@ -72,6 +76,7 @@ spec fn billable(
 fn Booked.charge(self, month: YearMonth, finished: Date, rates: Rates) -> (Size, Dollars) {
   claim result.0 == @occupied(month, finished)
   claim result.1.units == @cost(month, finished, rates)
+  claim if @has_one_rate(rates) { result.1.units == rates.current.units * result.0 }
 
   (first, last) = (month.first_day().day_number(), min(month.last_day(), finished).day_number())
   var count = 0, amount: Dollars = 0
@@ -90,7 +95,16 @@ data Charges { lines: List<Line>, nights: Int, total: Dollars }
 
 fn charge(workers: [Booked], month: YearMonth, finished: Date, rates: Rates) -> Charges {
   var charges = Charges { lines: [], nights: 0, total: 0 }
-  for booked in workers {
+  for at, booked in workers {
+    invariant charges.nights == workers[..at].sum(done => done.occupied(month, finished))
+    invariant charges.total.units == workers[..at].sum(done => done.cost(month, finished, rates))
+    invariant charges.total.units == charges.lines.sum(line => line.amount.units)
+    invariant charges.lines.map(line => (line.worker_id, Int(line.nights), line.amount.units))
+      == billable(workers[..at], month, finished, rates)
+    invariant if every each in workers { each.has_one_rate(rates) } {
+      every line in charges.lines { line.amount.units == rates.current.units * line.nights }
+    }
+
     (nights, amount) = booked.charge(month, finished, rates)
     if nights > 0 {
       charges.lines.push(Line {
@@ -138,6 +152,13 @@ fn make_bill(
   ) == billable(workers, month, finished, rates)
   claim result.charges.value.total.units
     == result.charges.value.lines.sum(line => line.amount.units)
+
+  // If the rate hasn't changed, each line is just that rate times its nights.
+  claim if every booked in workers { booked.has_one_rate(rates) } {
+    every line in result.charges.value.lines {
+      line.amount.units == rates.current.units * line.nights
+    }
+  }
 
   // It's final just when no night of the month is still to end.
   claim result.is_final == every date: Date {

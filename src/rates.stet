@@ -14,7 +14,22 @@ pub data Rates { former: List<FormerRate>, current: NightlyRate }
 
 // The rate at 18:00 on that date, or the current one if that's still to come.
 pub fn Rates.on(self, night: Night) -> NightlyRate {
+  claim if every rate in @former { rate.last_night < night } { result == @current }
+  claim every at, rate in @former {
+    if night <= rate.last_night and every earlier in @former[..at] { earlier.last_night < night } {
+      result == rate.nightly_rate
+    }
+  }
+
   @former.first_where(rate => night <= rate.last_night)?.nightly_rate else @current
+}
+
+// Once the old rate has been kept, no new one can alter the price of a night that had begun.
+pub proof fn change_spares_begun_nights(was: Rates, now: Rates, last_evening: Night, night: Night) {
+  require now.former
+    == was.former + [FormerRate { last_night: last_evening, nightly_rate: was.current }]
+
+  claim if night <= last_evening { now.on(night) == was.on(night) }
 }
 
 // Leaves out the rates that had ended before the `first` night that's wanted.
