@@ -96,7 +96,10 @@ data Charges { lines: List<Line>, nights: Int, total: Dollars }
 fn charge(workers: [Booked], month: YearMonth, finished: Date, rates: Rates) -> Charges {
   var charges = Charges { lines: [], nights: 0, total: 0 }
   for at, booked in workers {
+    // The nights so far are those of the workers so far. Saying so spares the prover a long search.
     invariant charges.nights == workers[..at].sum(done => done.occupied(month, finished))
+
+    // So is the cost.
     invariant charges.total.units == workers[..at].sum(done => done.cost(month, finished, rates))
     invariant charges.total.units == charges.lines.sum(line => line.amount.units)
     invariant charges.lines.map(line => (line.worker_id, Int(line.nights), line.amount.units))
