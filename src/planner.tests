@@ -335,6 +335,76 @@ test "a late arrival's night closes as soon as it has a room" {
   })
 }
 
+// The nights of each line of Acme's bill, with its worker, and the bill's total.
+fn march_bill() -> (List<(Text, Int)>, Text) {
+  let_pass(24h * 32)
+  bill = manager().get("/employers/1/bills/2027-03")
+  lines = List.filled_by(bill.int_at("lines.size"), i => {
+    (bill.text_at("lines.{i}.worker"), bill.int_at("lines.{i}.nights"))
+  })
+
+  (lines, bill.json_at("total"))
+}
+
+test "a night closes at its own check-in hour, or at 18:00 if that's earlier" {
+  (check_in, time_of_day, is_closed) =
+    each((12, "11:59", false), (12, "12:00", true), (20, "17:59", false), (20, "18:00", true))
+  with_server(() => {
+    (acme, a) = (new_employer("Acme", "185.00"), new_same_day_room("A"))
+    (ann, bo) = (new_regular(acme, "Ann", a, []), new_regular(acme, "Bo", a, []))
+    _ = (put_schedule(acme, ann, [], [1, 2], check_in), put_schedule(acme, bo, [], [1]))
+    expect chart(bo) == "?"
+
+    wait_for_time(1, time_of_day)
+    expect put_schedule(acme, ann, []).status() == 200
+    expect acme.get("/workers/{ann}/schedule").json_at("extra_nights") == "[]"
+    expect (chart(ann), chart(bo)) == if is_closed { ("A", "?") } else { ("", "A") }
+
+    cleanings = manager().get("/cleanings?date=2027-03-02")
+    expect cleanings.int_at("items.0.leaving_worker_id") == if is_closed { ann } else { bo }
+    expect (cleanings.text_at("items.0.room"), cleanings.int_at("items.0.check_out_hour"))
+      == ("A", 8)
+    expect march_bill() == ([(if is_closed { "Ann" } else { "Bo" }, 1)], "185.00")
+  })
+}
+
+test "a guest who has checked in stays, and their regular room goes to whoever is waiting" {
+  with_server(() => {
+    (acme, a, _) = (new_employer("Acme"), new_same_day_room("A"), new_same_day_room("B"))
+    [ann, bo, cy] =
+      ["Ann", "Bo", "Cy"].map(name => new_regular(acme, name, a, [])) else panic("there are three")
+    _ = put_schedule(acme, ann, [], [1])
+    _ = put_schedule(acme, bo, [], [1], check_in: 12)
+    _ = put_schedule(acme, cy, [], [1])
+    expect (chart(bo), chart(cy)) == ("B", "?")
+
+    wait_for_time(1, "17:30")
+    expect put_schedule(acme, ann, []).status() == 200
+    expect (chart(bo), chart(cy)) == ("B", "A")
+    listed = manager().get("/collisions")
+    expect (listed.int_at("items.size"), listed.int_at("items.0.worker_id")) == (1, bo)
+    expect listed.text_at("items.0.temporary_room") == "B"
+  })
+}
+
+test "a night that's given a check-in hour that has come closes at once, in the room that it has" {
+  with_server(() => {
+    (acme, a, _) = (new_employer("Acme"), new_same_day_room("A"), new_same_day_room("B"))
+    _ = new_regular(acme, "Ann", a, [stretch(2, 2)])
+    bo = new_regular(acme, "Bo", a, [])
+    _ = put_schedule(acme, bo, [], [1], check_out: 17)
+    expect chart(bo) == "B"
+
+    // The earlier check-out would have let Bo go back to A.
+    wait_for_time(1, "15:00")
+    expect put_schedule(acme, bo, [], [1], check_in: 15).status() == 200
+    expect chart(bo) == "B"
+    expect put_schedule(acme, bo, [], check_in: 23, check_out: 4).status() == 200
+    expect chart(bo) == "B"
+    expect manager().get("/cleanings?date=2027-03-02").int_at("items.0.check_out_hour") == 8
+  })
+}
+
 // ## Changed hours
 
 test "a night whose new hours don't fit loses its room, until the other worker's make space" {

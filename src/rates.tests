@@ -190,6 +190,42 @@ test "after 18:00, a new rate is charged tonight just for those who get a room a
   })
 }
 
+test "a night costs the rate of the moment when it closed, even before 18:00" {
+  with_server(() => {
+    acme = new_employer("Acme", "185.00")
+    [ann, bo, cy] = [("Ann", "A"), ("Bo", "B"), ("Cy", "C")].map(((name, room)) => {
+      new_regular(acme, name, new_same_day_room(room), [])
+    }) else panic("there are three")
+
+    _ = (put_schedule(acme, ann, [], [1, 2], check_in: 12), put_schedule(acme, bo, [], [1]))
+
+    wait_for_time(1, "15:00")
+    expect set_rate(1, "200").status() == 200
+    wait_for_time(1, "16:00")
+    _ = put_schedule(acme, cy, [], [1], check_in: 12)
+    wait_for_time(1, "17:00")
+    expect set_rate(1, "210").status() == 200
+    wait_for_time(1, "17:30")
+    expect put_schedule(acme, cy, []).status() == 200
+
+    let_pass(24h * 32)
+    expect amounts() == ["395.00", "210.00", "200.00"] and total() == "805.00"
+  })
+}
+
+test "a night that's given a check-in hour that has passed costs the rate of that change" {
+  with_server(() => {
+    acme = acme_with_ann(1, 1)
+    wait_for_time(1, "15:10")
+    expect set_rate(1, "200").status() == 200
+    _ = put_schedule(acme, 1, [stretch(1, 1)], check_in: 12)
+    expect set_rate(1, "210").status() == 200
+
+    let_pass(24h)
+    expect total() == "200.00"
+  })
+}
+
 test "changes of rate that race and fail leave one of their rates, and a closed night as it was" {
   set_time_limit(5m)
   with_server(() => {
