@@ -6,6 +6,7 @@ import server/db
 import server/scenarios { TestClient }
 import server/test_db
 import ./access
+import ./schedule { CheckInHour }
 import ./scenes {
   is_refused_by, let_pass, manager, march, new_employer, new_regular, new_room, new_worker,
   put_schedule, run_sql, with_server,
@@ -27,6 +28,9 @@ table Boundary | night: Str   | evening: Str           | midnight: Str          
 
 fn Boundary.date(self) -> Date { scenes.date(@night) }
 
+// How long before 18:00 a night with this check-in hour closes.
+fn lead(check_in: CheckInHour) -> Duration { 1h * max(18 - check_in, 0) }
+
 // The night's day, as the scenes' helpers count them.
 fn Boundary.day(self) -> Int { time.days_between(march(0), @date()) }
 
@@ -39,39 +43,42 @@ fn count_nights(employer: TestClient, worker: Int) -> Int {
   employer.get("/nights?from=2027-01-01&worker_id={worker}").int_at("items.size")
 }
 
-test "an employer can drop a night that has a room until 18:00 at the camp, all year" {
+test "an employer can drop a night that has a room until its check-in or 18:00, all year" {
   boundary = each(Boundary.all)
+  check_in: CheckInHour = each(12, 18)
   with_server(() => {
     (acme, night) = (new_employer("Acme"), [scenes.stretch(boundary.day(), boundary.day())])
-    ann = new_regular(acme, "Ann", new_room("A"), night)
+    ann = new_regular(acme, "Ann", new_room("A"), [])
+    _ = put_schedule(acme, ann, night, [], check_in)
 
-    wait_until(boundary.evening, -30s)
+    wait_until(boundary.evening, -30s - lead(check_in))
     expect put_schedule(acme, ann, []).status() == 200
     expect count_nights(acme, ann) == 0
-    expect put_schedule(acme, ann, night).status() == 200
+    expect put_schedule(acme, ann, night, [], check_in).status() == 200
 
-    wait_until(boundary.evening, 30s)
+    wait_until(boundary.evening, 30s - lead(check_in))
     expect put_schedule(acme, ann, []).status() == 200
     expect count_nights(acme, ann) == 1
   })
 }
 
-test "the database closes a night that has a room at the same 18:00" {
+test "the database closes a night that has a room at the same moment" {
   boundary = each(Boundary.all)
+  check_in: CheckInHour = each(12, 18, 23)
   with_server(() => {
     _ = (new_room("A"), new_room("B"), new_worker(new_employer("Acme"), "Ann"))
     add: Sql = """
-      insert into booking (employer_id, worker_id, night, regular_room_id)
-      values (1, 1, {boundary.date()}, 1)
+      insert into booking (employer_id, worker_id, night, regular_room_id, check_in_hour)
+      values (1, 1, {boundary.date()}, 1, {check_in})
       """
     lend: Sql = "update booking set room_id = 2"
     send_back: Sql = "update booking set room_id = 1"
     remove: Sql = "delete from booking"
 
-    wait_until(boundary.evening, -30s)
+    wait_until(boundary.evening, -30s - lead(check_in))
     for statement in [add, lend, send_back, remove] { run_sql(statement) }
 
-    wait_until(boundary.evening, 30s)
+    wait_until(boundary.evening, 30s - lead(check_in))
     for statement in [add, remove, add, lend] { run_sql(statement) }
     expect is_refused_by("closed_night_is_not_changed", send_back)
     expect is_refused_by("closed_night_is_not_removed", remove)
@@ -88,11 +95,13 @@ fn hold_turn_until(moment: Moment) {
   }
 }
 
-test "a change that's still waiting for its turn at 18:00 can't drop tonight" {
+test "a change that's still waiting for its turn when tonight closes can't drop it" {
+  check_in: CheckInHour = each(12, 18)
   with_server(() => {
     acme = new_employer("Acme")
-    ann = new_regular(acme, "Ann", new_room("A"), [scenes.stretch(2, 3)])
-    wait_until(Boundary.winter.evening, -5s)
+    ann = new_regular(acme, "Ann", new_room("A"), [])
+    _ = put_schedule(acme, ann, [scenes.stretch(2, 3)], [], check_in)
+    wait_until(Boundary.winter.evening, -5s - lead(check_in))
     scenarios.set_peer("sql", :slow(100ms))
     until = Moment.from_ms(scenarios.checkpoint().at) + 7s
     _ = tasks.all(
@@ -107,14 +116,15 @@ test "a change that's still waiting for its turn at 18:00 can't drop tonight" {
   })
 }
 
-test "a longer cleaning that's still waiting for its turn at 18:00 isn't judged against tonight" {
+test "a longer cleaning that's still waiting for its turn when tonight closes isn't judged against it" {
+  check_in: CheckInHour = each(12, 18)
   with_server(() => {
     (acme, room) = (new_employer("Acme"), scenes.new_same_day_room("A"))
     for day in [1, 2] {
-      _ = new_regular(acme, "Worker", room, [scenes.stretch(day, day)])
+      _ = put_schedule(acme, new_regular(acme, "Worker", room, []), [], [day], check_in)
     }
 
-    wait_until(Boundary.winter.evening, -5s)
+    wait_until(Boundary.winter.evening, -5s - lead(check_in))
     scenarios.set_peer("sql", :slow(100ms))
     until = Moment.from_ms(scenarios.checkpoint().at) + 7s
     _ = tasks.all(
@@ -132,19 +142,20 @@ fn billed_total(boundary: Boundary) -> Text {
   manager().get("/employers/1/bills/{boundary.date().year_month()}").json_at("total")
 }
 
-test "a night's rate can be changed until the same 18:00" {
+test "a night's rate can be changed until the same moment" {
   boundary = each(Boundary.all)
+  check_in: CheckInHour = each(12, 18)
   with_server(() => {
     (acme, night) = (new_employer("Acme"), [scenes.stretch(boundary.day(), boundary.day())])
     (a, b) = (new_room("A"), new_room("B"))
 
-    wait_until(boundary.evening, -30s)
-    _ = new_regular(acme, "Ann", a, night)
+    wait_until(boundary.evening, -30s - lead(check_in))
+    _ = put_schedule(acme, new_regular(acme, "Ann", a, []), night, [], check_in)
     expect scenes.set_rate(1, "1").status() == 200
 
-    wait_until(boundary.evening, 30s)
+    wait_until(boundary.evening, 30s - lead(check_in))
     expect scenes.set_rate(1, "20").status() == 200
-    _ = new_regular(acme, "Bo", b, night)
+    _ = put_schedule(acme, new_regular(acme, "Bo", b, []), night, [], check_in)
     expect billed_total(boundary) == "21.00"
   })
 }

@@ -240,12 +240,12 @@ test "the database refuses a cleaning that doesn't fit, until the later night ha
     rule = "new_cleaning_fits_open_nights"
     whole_night: Sql = "update room set cleaning_nights = 1, cleaning_hours = null where id = 3"
 
-    scenes.wait_for_time(11, "17:59")
+    scenes.wait_for_time(11, "13:59")
     run_sql("update room set cleaning_hours = 6 where id = 3")
     expect is_refused_by(rule, "update room set cleaning_hours = 7 where id = 3")
     expect is_refused_by(rule, whole_night)
 
-    scenes.wait_for_time(11, "18:00")
+    scenes.wait_for_time(11, "14:00")
     run_sql(whole_night)
   })
 }

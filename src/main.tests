@@ -32,7 +32,7 @@ data Camp {
   rooms_added: Int = 0,
   today: Int = 1,  // Days are counted from 1 March.
   last_day: Int = 18,
-  is_evening: Bool = false,  // It's 18:00 or later.
+  hour: Int = 2,             // On the camp's clock.
   nights: List<Slept> = [],  // As the server last listed them.
   // Those that were past or closed before the last change, as they were.
   settled: List<Slept> = [],
@@ -99,7 +99,8 @@ fn Camp.is_open(self, night: Slept) -> Bool { not @settled.any(was => was.is_sam
 // Call this once time has passed, or a change has been checked.
 fn Camp.settle(edit self) {
   @settled = @nights.filter(night => {
-    night.day < @today or night.day == @today and @is_evening and night.room is not none
+    has_begun = @hour >= 18 or @hour >= @hours(night).check_in
+    night.day < @today or night.day == @today and has_begun and night.room is not none
   })
 
   for night in copy @settled {
@@ -394,6 +395,10 @@ fn Camp.note(edit self, plan: Plan) {
 
     start += plan.on + plan.off
   }
+
+  // If tonight is kept, and its new check-in hour has come, it closes where it is.
+  @nights = @nights.filter(night => @has_night(night.worker, night.day))
+  @settle()
 }
 
 fn Camp.add_room(edit self, cleaning_nights: Int) {
@@ -402,6 +407,10 @@ fn Camp.add_room(edit self, cleaning_nights: Int) {
 }
 
 fn Camp.draw_room(self, edit rng: random.Rng) -> Int { @cleaning.keys()[rng.below(@cleaning.size)] }
+
+fn draw_cleaning(edit rng: random.Rng) -> Cleaning {
+  if rng.below(4) == 0 { :nights(1 + rng.below(2)) } else { :hours(1 + rng.below(12)) }
+}
 
 fn Camp.change_cleaning(edit self, room: Int, new: Cleaning) {
   var changed = copy self
@@ -522,10 +531,14 @@ test "every rule holds after each change, and the bills match the nights" (seed:
 // ## Evenings
 // With only a few days to choose from, most changes touch tonight.
 
-fn Camp.wait_for(edit self, day: Int, is_evening: Bool) {
-  scenes.wait_for_time(day, if is_evening { "18:00" } else { "17:55" })
-  (@today, @is_evening) = (day, is_evening)
+fn Camp.wait_for_time(edit self, day: Int, hour: Int, minute: Int) {
+  scenes.wait_for_time(day, "{hour}:{minute.zero_pad(2)}")
+  (@today, @hour) = (day, hour)
   @settle()
+}
+
+fn Camp.wait_for(edit self, day: Int, is_evening: Bool) {
+  if is_evening { @wait_for_time(day, 18, 0) } else { @wait_for_time(day, 17, 55) }
 }
 
 test "a closed night keeps its room and is billed once, whatever changes afterwards" (seed: u64) {
@@ -559,12 +572,7 @@ test "every rule holds as hours and cleanings change, before and after 18:00" (s
         camp.wait_for(max(day, camp.today), is_evening)
         for _ in 0..3 {
           for _ in 0..2 { camp.make_random_change(edit rng) }
-          new: Cleaning = if rng.below(4) == 0 {
-            :nights(1 + rng.below(2))
-          } else {
-            :hours(1 + rng.below(12))
-          }
-
+          new = draw_cleaning(edit rng)
           camp.change_cleaning(camp.draw_room(edit rng), new)
         }
 
@@ -608,6 +616,33 @@ test "each night is billed at the rate that it closed at, however rates change" 
         }
       }
 
+      day = camp.today + 1
+    }
+
+    camp.check_bills()
+  })
+}
+
+// ## Afternoons
+
+test "a night keeps its room, its hours and its price from its check-in hour on" (seed: u64) {
+  set_time_limit(5m)
+  with_server(() => {
+    var rng = random.new(seed), camp = Camp { ..new_camp(), last_day: 3 }
+    camp.start_using_hours(edit rng)
+    var day = 1
+    while day <= 2 {
+      for hour in 11..=18 {
+        camp.wait_for_time(max(day, camp.today), hour, 55 * rng.below(2))
+        for _ in 0..2 { camp.make_random_change(edit rng) }
+        if rng.below(3) == 0 {
+          camp.change_cleaning(camp.draw_room(edit rng), draw_cleaning(edit rng))
+        } else {
+          camp.change_rate(edit rng)
+        }
+      }
+
+      camp.check_housekeeping(camp.today + 1)
       day = camp.today + 1
     }
 
