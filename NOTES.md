@@ -11,16 +11,17 @@
 4. A worker who has a regular room sleeps there whenever it's free, or would be if the guests in the way went back to theirs. They go without a room only when none is free. Rule 7 comes first.
 5. An employer is billed once for each night that one of its workers had a room, and for nothing else. Past nights never change, and nor do their hours or what they cost.
 6. An employer never sees or changes another's workers or bills.
-7. From 18:00 on its own date, a night that has a room is closed. It keeps that room, its hours and its rate, and is billed once, whatever anyone changes afterwards.
+7. From its check-in hour on its own date, or from 18:00 if that's earlier, a night that has a room is closed. It keeps that room, its hours and its rate, and is billed once, whatever anyone changes afterwards.
 8. No new room has a name that looks like another's, even when both are sent at once.
 9. No worker or night is ever left with a withdrawn room.
 10. Changing one employer's rate changes nothing for any other employer.
 11. A change of rate moves nobody, and changes no schedule.
 
 ## Other rules
-- The camp's time zone is America/Edmonton. Tonight can be added until midnight. Until then, a night with no room can be dropped or get one, and after 18:00 it closes as soon as it has one.
+- The camp's time zone is America/Edmonton. Tonight can be added until midnight. Until then, a night with no room can be dropped or get one.
+- A night closes at once if it gets a room after its closing time, or a check-in hour that has come. In the second case it closes in the room that it has, if the new hours fit there, even where they'd let a guest go back.
 - Nobody checks in, so a no-show is billed. A night is billed from 06:00 the next morning.
-- A change that would drop or move a closed night still succeeds, and applies to the other nights. The schedule reads back as it was sent. A change that's still waiting for its turn at 18:00 counts as made after it.
+- A change that would drop or move a closed night still succeeds, and applies to the other nights. The schedule reads back as it was sent. A change that's still waiting for its turn when a night closes counts as made after that.
 - A closed night stays in the lists of nights and occupancy, with the regular room that it had. In a temporary room, it's a collision until midnight. Compatibility treats it as a past night.
 - A night runs from check-in on its date to check-out on the next, in whole hours on the camp's clock. A schedule that leaves an hour out gets 18 or 8, even if the one that it replaces had another. So do schedules and nights from before there were hours. Hours don't change when a night closes or is billed.
 - A room's cleaning is either 1 to 7 empty nights, which ignores workers' hours, or 1 to 12 hours. With hours, one worker may follow another on the very next night just when the check-in is at least that long after the check-out, and an empty night is always enough.
@@ -28,7 +29,7 @@
 - A change of cleaning is refused if an open night that has the room would be too near another worker's night there, even a past one. Two nights that are each past or closed aren't judged again. A new night is judged against both, so after a longer cleaning is set, even the worker who's in the room may not be able to add the next night there.
 - Where changed hours or a changed cleaning make space, displaced workers go back and waiting ones get rooms at once, in the usual order. That includes the worker whose hours changed.
 - Housekeeping's list has a room on the date that its sleeper leaves it, even for another room, and only on that date, however many cleaning nights it has. Its "today" moves on at the camp's midnight.
-- A night costs the rate that its employer had when it closed. So a new rate applies to every open night, however long ago it was booked. After 18:00, that includes tonight just for workers who get their room after the change.
+- A night costs the rate that its employer had when it closed. So a new rate applies to every open night, however long ago it was booked. That includes tonight just for the workers whose night closes after the change.
 - A bill shows the rate that its employer had at 18:00 on the month's last day, or the current one until then. So a final bill always reads the same.
 - In a full camp, a schedule is still saved. A night with no room is listed as a collision, isn't billed, and gets the first room that comes free. It reserves nothing, so a later change may take a free night beside it and keep it out.
 - A rotation may begin in the past, which only sets its rhythm. An extra night can't be added once it has passed. An extra night inside a rotation counts once.

@@ -5,6 +5,7 @@ import error
 import json { Json }
 import keys
 import sql { Row }
+import time { Date }
 import server/auth
 import server/db { Tx }
 import server/http { MaybeStaff, SignedIn, Staff }
@@ -188,7 +189,11 @@ pub fn visible_bookings(viewer: Viewer) -> sql.Rows<Bookings> {
 
 // Whether a booking can still be dropped or moved, since its night is neither past nor closed.
 pub fn is_open(now: Now) -> sql.Where<Bookings> {
-  "night >= {now.tonight} and (room_id is null or night > {now.last_evening})"
+  (night, hour) = (Date.from_day_number(now.last_closing.night), now.last_closing.hour)
+  """
+    night >= {now.tonight}
+      and (room_id is null or (night, least(check_in_hour, 18)) > ({night}::date, {hour}))
+    """
 }
 
 // Whether `booking` and `other` can't both have `room`, which are three of a statement's rows. It's

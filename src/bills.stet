@@ -10,10 +10,10 @@ import server/http
 import server/verbs { Verbs }
 import ./access { Viewer }
 import ./calendar { RoomId, WorkerId }
-import ./clock
+import ./clock { Closing }
 import ./employers { Dollars, Employer, NightlyRate }
 import ./rates { Rates }
-import ./schedule { Night }
+import ./schedule { CheckInHour, Night }
 
 pub fn add_routes(edit router: http.Router<Text>) {
   router.query("GET /employers/:id/bills/:month", show_bill)
@@ -27,7 +27,8 @@ data Booked is Row {
   worker: Text,
   nights: List<Night>,
   rooms: List<RoomId?>,
-  late_rates: List<NightlyRate?>,  // For a night that got its room after 18:00, the rate just then.
+  check_in_hours: List<CheckInHour>,
+  late_rates: List<NightlyRate?>,  // For a night that was closed by a change, the rate just then.
 }
 
 // Whether the booking had a room, on a night of the month that's over.
@@ -46,7 +47,9 @@ spec fn Booked.occupied(self, month: YearMonth, finished: Date) -> Int {
 spec fn Booked.rate_at(self, at: Int, rates: Rates) -> NightlyRate {
   require 0 <= at < @nights.size
 
-  if @late_rates.get(at) is some(some(rate)) { rate } else { rates.on(@nights[at]) }
+  if @late_rates.get(at) is some(some(rate)) { return rate }
+  hour = if @check_in_hours.get(at) is some(early) and early < 18 { early } else { 18 }
+  rates.at(Closing { night: @nights[at], hour })
 }
 
 spec fn Booked.has_one_rate(self, rates: Rates) -> Bool {
@@ -83,7 +86,7 @@ fn Booked.charge(self, month: YearMonth, finished: Date, rates: Rates) -> (Size,
   for at, night in @nights {
     if @rooms[at] is not none and first <= night <= last {
       count += 1
-      amount += @late_rates[at] else rates.on(night)
+      amount += @late_rates[at] else rates.at(Closing(night, @check_in_hours[at]))
     }
   }
 
@@ -126,7 +129,7 @@ fn charge(workers: [Booked], month: YearMonth, finished: Date, rates: Rates) -> 
 }
 
 data Bill is Json {
-  employer: Employer,  // With the rate of the month's last night.
+  employer: Employer,  // With its rate at 18:00 on the month's last day.
   month: YearMonth,
   is_final: Bool,  // The month's last night is over. Until then, the bill has its nights so far.
   charges: format.Flat<Charges>,
@@ -141,7 +144,8 @@ fn make_bill(
   workers: [Booked],
 ) -> Bill {
   claim result.employer.id == employer.id and result.employer.name == employer.name
-  claim result.employer.nightly_rate == rates.on(month.last_day().day_number())
+  claim result.employer.nightly_rate
+    == rates.at(Closing { night: month.last_day().day_number(), hour: 18 })
   claim result.month == month
 
   // The employer pays each occupied night's rate, and for nothing else.
@@ -169,7 +173,10 @@ fn make_bill(
   }
 
   Bill {
-    employer: Employer { ..employer, nightly_rate: rates.on(month.last_day().day_number()) },
+    employer: Employer {
+      ..employer,
+      nightly_rate: rates.at(Closing(month.last_day().day_number(), 18)),
+    },
     month,
     is_final: month.last_day() <= finished,
     charges: format.Flat(charge(workers, month, finished, rates)),
@@ -183,7 +190,7 @@ fn show_bill(viewer: Viewer, edit tx: Tx, id: Int, month: YearMonth) -> Bill {
   workers = tx.all<Booked>("""
     select worker.id as worker_id, worker.name as worker,
       array_agg(booking.night - date '1970-01-01') as nights, array_agg(booking.room_id) as rooms,
-      array_agg(booking.late_rate) as late_rates
+      array_agg(booking.check_in_hour) as check_in_hours, array_agg(booking.late_rate) as late_rates
     from {access.visible_bookings(viewer)}
       join {access.visible_workers(viewer)} on worker.id = booking.worker_id
     where booking.employer_id = {id}

@@ -1,5 +1,5 @@
-// The camp's time zone is written in clock.stet and in six of the database's rules and one of its
-// functions. These tests hold them all to the same moments, which are worked out by hand, in UTC.
+// The camp's time zone is written in clock.stet and in six of the database's rules and two of its
+// triggers. These tests hold them all to the same moments, which are worked out by hand, in UTC.
 import keys
 import tasks
 import server/db

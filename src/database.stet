@@ -33,6 +33,13 @@ const is_not_closed: Literal = """
   old.room_id is null or (now() at time zone 'America/Edmonton') < old.night + time '18:00'
   """
 
+// This replaces it, since a night now closes at its check-in hour if that's earlier. It's part of
+// two steps too.
+const is_before_closing: Literal = """
+  old.room_id is null
+    or (now() at time zone 'America/Edmonton') < old.night + least(old.check_in_hour, 18) * interval '1 hour'
+  """
+
 pub type Migrations {}
 
 // At startup the server runs any of these that it hasn't run before. To change a table, add a step
@@ -337,5 +344,56 @@ pub Migrations is db.Schema {
           execute function set_late_rate()
         """,
     ),
+    // Nights now close at each hour from noon to 18:00, so a former rate ends at the last of those
+    // that had come. One that was already kept ended at 18:00, so no night's price changes.
+    db.step(
+      "give_former_rates_hours",
+      """
+        alter table former_rate
+          add last_hour smallint not null default 18 check (last_hour between 12 and 18),
+          drop constraint former_rate_pkey,
+          add constraint former_rate_pkey primary key (employer_id, last_night, last_hour);
+        create or replace function keep_former_rate() returns trigger language plpgsql as $$
+          declare since_noon timestamp := clock_timestamp() at time zone 'America/Edmonton' - interval '12 hours';
+          begin
+          insert into former_rate (employer_id, last_night, last_hour, nightly_rate)
+            values (old.id, since_noon::date, least(12 + extract(hour from since_noon), 18), old.nightly_rate)
+            on conflict do nothing;
+          return null;
+          end $$
+        """,
+    ),
+    // A night also closes at once if it's given a check-in hour that has come.
+    db.step(
+      "give_early_nights_late_rates",
+      """
+        create or replace trigger set_late_rate before insert or update of room_id, check_in_hour on booking
+          for each row when (new.room_id is not null
+            and new.night + least(new.check_in_hour, 18) * interval '1 hour'
+              <= clock_timestamp() at time zone 'America/Edmonton')
+          execute function set_late_rate();
+        drop function last_evening
+        """,
+    ),
+    db_rules.on_update("closed_night_is_not_changed_2", "booking", is_before_closing),
+    db_rules.on_delete("closed_night_is_not_removed_2", "booking", is_before_closing),
+    db_rules.drop("closed_night_is_not_changed"),
+    db_rules.drop("closed_night_is_not_removed"),
+    db_rules.on_update(
+      "new_cleaning_fits_open_nights_2",
+      "room",
+      """
+        not exists (
+          select 1 from booking arriving join booking leaving on leaving.room_id = arriving.room_id
+          where arriving.room_id = new.id and leaving.worker_id <> arriving.worker_id
+            and arriving.night >= (now() at time zone 'America/Edmonton')::date
+            and arriving.night + least(arriving.check_in_hour, 18) * interval '1 hour'
+              > clock_timestamp() at time zone 'America/Edmonton'
+            and leaving.night between arriving.night - coalesce(new.cleaning_nights, 1) and arriving.night - 1
+            and (new.cleaning_hours is null
+              or arriving.check_in_hour - leaving.check_out_hour < new.cleaning_hours))
+        """,
+    ),
+    db_rules.drop("new_cleaning_fits_open_nights"),
   ]
 }

@@ -206,7 +206,7 @@ test "the database keeps the rate of the nights that have begun, whoever changes
       "update employer set nightly_rate = 1",
       "update employer set nightly_rate = 2",
     ])
-    expect test_db.rows("select * from former_rate") == [["1", "2027-03-02", "150.50"]]
+    expect test_db.rows("select * from former_rate") == [["1", "2027-03-02", "150.50", "18"]]
     expect is_refused_by("former_rate_is_not_changed", "update former_rate set nightly_rate = 1")
     expect is_refused_by("former_rate_is_not_removed", "delete from former_rate")
 
@@ -222,10 +222,12 @@ test "the database gives a night that gets its room after 18:00 the rate of that
     run_transaction(["update employer set nightly_rate = 1", move(2, 5, room: 2)])
     run_transaction(["update employer set nightly_rate = 20", insert(1, 5, room: 1)])
     run_sql("update employer set nightly_rate = 300")
-    expect is_refused_by(
-      "closed_night_is_not_changed",
-      "update booking set late_rate = 0 where night = '2027-03-05'",
-    )
+    for (worker, rule) in [(1, "closed_night_is_not_changed"), (2, "nobody_is_put_out")] {
+      expect is_refused_by(
+        rule,
+        "update booking set late_rate = 0 where night = '2027-03-05' and worker_id = {worker}",
+      )
+    }
 
     let_pass(24h)
     bill = scenes.manager().get("/employers/1/bills/2027-03")

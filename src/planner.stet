@@ -7,6 +7,7 @@ import server/db { Tx }
 import server/http
 import ./access { Bookings, Room, Turn }
 import ./calendar { Calendar, RoomId, Sleeper, WorkerId }
+import ./clock { Closing }
 import ./lending
 import ./returning { Displaced }
 import ./schedule { Night, Schedule }
@@ -93,6 +94,7 @@ fn settle(
 
 // Gives the worker's `outdated` nights their schedule's hours, and drops any that would then not
 // fit its room. Returns the rooms that those nights had, and the one that they may now go back to.
+// If tonight's new check-in hour has come, that closes it where it is.
 fn change_hours(
   edit tx: Tx,
   turn: Turn,
@@ -328,6 +330,11 @@ fn insert_bookings(
 // The nights that one worker has in one room, with the same hours.
 data Sleepers is Row { room_id: RoomId?, worker: Sleeper, nights: List<Night> }
 
+// Whether a night that has a room is past or closed.
+fn is_settled(turn: Turn, worker: Sleeper, night: Night) -> Bool {
+  Closing(night, worker.check_in_hour) <= turn.now.last_closing
+}
+
 // Each calendar has just the bookings that could block one of `nights`, so book no others in it.
 // They're in the order of `rooms`.
 fn load_calendars(edit tx: Tx, turn: Turn, rooms: [Room], nights: [Night]) -> List<Calendar> {
@@ -346,11 +353,10 @@ fn load_calendars(edit tx: Tx, turn: Turn, rooms: [Room], nights: [Night]) -> Li
     """)
 
   // Past and closed nights go in first, as they are, since they aren't judged against each other.
-  last_evening = turn.now.last_evening.day_number()
   var settled = Map<RoomId?, Map<Night, Sleeper>>()
   for sleepers in found {
     for night in sleepers.nights {
-      if night <= last_evening {
+      if is_settled(turn, sleepers.worker, night) {
         settled.get_or_insert(sleepers.room_id, Map())[night] = sleepers.worker
       }
     }
@@ -366,7 +372,8 @@ fn load_calendars(edit tx: Tx, turn: Turn, rooms: [Room], nights: [Night]) -> Li
     edit calendar = calendars.get(sleepers.room_id else panic("only rooms were asked for"))
       else panic("only these rooms were asked for")
     for night in sleepers.nights {
-      if night > last_evening and not calendar.book(sleepers.worker, night) {
+      if not is_settled(turn, sleepers.worker, night)
+          and not calendar.book(sleepers.worker, night) {
         panic("the database keeps workers apart")
       }
     }

@@ -226,6 +226,27 @@ test "a night that's given a check-in hour that has passed costs the rate of tha
   })
 }
 
+test "a night from before nights closed at check-in keeps the price that it had at 18:00" {
+  // That version left these rows if the rate became 200 at 15:00 on the 1st, and 300 a day later.
+  steps = database.Migrations.steps[..41]
+  camp: List<Sql> = [
+    "insert into room (name, cleaning_hours) values ('A', 4)",
+    "insert into employer (name, nightly_rate) values ('Acme', 300)",
+    "insert into former_rate values (1, '2027-02-28', 185), (1, '2027-03-01', 200)",
+    "insert into worker (employer_id, name, regular_room_id) values (1, 'Ann', 1)",
+    """
+      insert into booking (employer_id, worker_id, night, regular_room_id, room_id, check_in_hour)
+      values (1, 1, '2027-03-01', 1, 1, 12), (1, 1, '2027-03-02', 1, 1, 12)
+      """,
+  ]
+  test_db.run(main.main, steps, inserts: camp, () => {
+    wait_for_time(2, "19:00")
+    expect set_rate(1, "400").status() == 200
+    let_pass(24h)
+    expect total() == "500.00"
+  })
+}
+
 test "changes of rate that race and fail leave one of their rates, and a closed night as it was" {
   set_time_limit(5m)
   with_server(() => {
