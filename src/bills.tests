@@ -96,3 +96,38 @@ test "a night is billed in the month and the year of its evening" {
     expect months.map(month => billed_nights(1, month)) == [0, 1, 0, 1, 2]
   })
 }
+
+// ## The rates on a line
+
+test "a line lists each rate that its nights cost, lowest first" {
+  with_server(() => {
+    _ = new_regular(new_employer("Acme", "185.00"), "Ann", new_room("A"), [stretch(1, 3)])
+    for (day, rate) in [(2, "1850"), (3, "185")] {
+      scenes.wait_for_time(day, "09:00")
+      expect scenes.set_rate(1, rate).status() == 200
+    }
+
+    let_pass(24h * 30)
+    expect manager().get("/employers/1/bills/2027-03").json_at("lines")
+      == `[{"worker_id":1,"worker":"Ann","nights":3,"amount":2220.00,"rates":[`
+        + `{"nightly_rate":185.00,"nights":2,"amount":370.00},`
+        + `{"nightly_rate":1850.00,"nights":1,"amount":1850.00}]}]`
+  })
+}
+
+test "a line has the rate of a late arrival on the month's last night, though the bill shows another" {
+  with_server(() => {
+    acme = new_employer("Acme", "185.00")
+    ann = new_regular(acme, "Ann", new_room("A"), [])
+
+    // It's 19:00 on the 31st, since the clocks have gone forward.
+    let_pass(24h * 30 + 16h)
+    expect scenes.set_rate(1, "200").status() == 200
+    _ = put_schedule(acme, ann, [], [31])
+
+    let_pass(36h)
+    bill = acme.get("/employers/1/bills/2027-03")
+    expect bill.json_at("employer.nightly_rate") == "185.00"
+    expect bill.json_at("lines.0.rates") == `[{"nightly_rate":200.00,"nights":1,"amount":200.00}]`
+  })
+}
