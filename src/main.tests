@@ -302,7 +302,8 @@ fn Camp.check_change(edit self, moved: Int? = none) {
   @settle()
 }
 
-data BilledLine is Json { worker_id: Int, nights: Int, amount: Dollars }
+data BilledRate is Json { nightly_rate: Dollars, nights: Int, amount: Dollars }
+data BilledLine is Json { worker_id: Int, nights: Int, amount: Dollars, rates: List<BilledRate> }
 data Billed is Json { lines: List<BilledLine>, nights: Int, total: Dollars }
 
 fn Camp.cost(self, nights: [Slept]) -> Dollars {
@@ -311,13 +312,25 @@ fn Camp.cost(self, nights: [Slept]) -> Dollars {
   cost
 }
 
+fn Camp.billed_rates(self, nights: [Slept]) -> List<BilledRate> {
+  by_rate = nights.sorted_by(night => @rate(night))
+  by_rate.chunks_by(night => @rate(night)).map(same => {
+    BilledRate { nightly_rate: @rate(same[0]), nights: same.size, amount: @cost(same) }
+  })
+}
+
 fn Camp.check_bills(self) {
   let_pass(24h * (@last_day + 2))
   for i, employer in @employers {
     occupied = @nights.filter(night => night.worker % 2 == i and night.room is not none)
     by_worker = occupied.sorted_by(night => night.worker)
     lines = by_worker.chunks_by(night => night.worker).map(same => {
-      BilledLine { worker_id: same[0].worker, nights: same.size, amount: @cost(same) }
+      BilledLine {
+        worker_id: same[0].worker,
+        nights: same.size,
+        amount: @cost(same),
+        rates: @billed_rates(same),
+      }
     })
 
     for client in [employer, manager()] {
