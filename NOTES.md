@@ -2,7 +2,6 @@
 
 ## Open questions about the spec
 - Should a new rate ever reach nights that are past or closed? The ticket says that it takes effect at once and that bills charge it, but it doesn't name rules 5 and 7, so those nights keep the rate that they had. **A mistyped rate therefore can't be corrected for a night that has already closed.**
-- Should a bill list its rates when its nights have more than one? Its format is unchanged, so it shows one rate, and a line's amount is then not just its nights times that.
 
 ## Rules that must always hold
 1. No room holds two workers on one night.
@@ -16,6 +15,7 @@
 9. No worker or night is ever left with a withdrawn room.
 10. Changing one employer's rate changes nothing for any other employer.
 11. A change of rate moves nobody, and changes no schedule.
+12. Each line of a bill is just the sum of its rates times their nights, and those nights add up to the line's.
 
 ## Other rules
 - The camp's time zone is America/Edmonton. Tonight can be added until midnight. Until then, a night with no room can be dropped or get one.

@@ -19,7 +19,52 @@ pub fn add_routes(edit router: http.Router<Text>) {
   router.query("GET /employers/:id/bills/:month", show_bill)
 }
 
-type NightsInMonth = Int where 1 <= it <= 31
+type NightsInMonth = Int where 0 <= it <= 31
+
+// The nights of a line that cost one rate.
+data AtRate { nightly_rate: NightlyRate, nights: NightsInMonth, amount: Dollars }
+
+type Line {
+  worker_id: WorkerId,
+  worker: Text,
+  nights: NightsInMonth = 0,
+  amount: Dollars = 0,
+  rates: List<AtRate> = [],
+}
+  // The employer can check a line from what it shows.
+  claim @nights == @rates.sum(item => item.nights)
+  claim @amount.units == @rates.sum(item => item.amount.units)
+  claim every item in @rates {
+    item.nights > 0 and item.amount.units == item.nightly_rate.units * item.nights
+  }
+
+  // Each rate is listed once, and the lowest is first.
+  claim every i in 1..@rates.size { @rates[i - 1].nightly_rate < @rates[i].nightly_rate }
+
+Line is Json
+
+spec fn Line.nights_at(self, rate: NightlyRate) -> Int {
+  @rates.sum(item => if item.nightly_rate == rate { item.nights } else { 0 })
+}
+
+fn Line.add_night(edit self, rate: NightlyRate) {
+  claim @worker_id == old @worker_id
+  claim @nights == old @nights + 1 and @amount.units == (old @amount).units + rate.units
+  claim every any_rate: NightlyRate {
+    @nights_at(any_rate) == (old self).nights_at(any_rate) + if any_rate == rate { 1 } else { 0 }
+  }
+
+  at = @rates.find_where(item => item.nightly_rate >= rate) else @rates.size
+  if at < @rates.size and @rates[at].nightly_rate == rate {
+    @rates[at].nights += 1
+    @rates[at].amount += rate
+  } else {
+    @rates.insert(at, AtRate { nightly_rate: rate, nights: 1, amount: rate })
+  }
+
+  @nights += 1
+  @amount += rate
+}
 
 // One worker's bookings. The lists are in the same order.
 data Booked is Row {
@@ -75,25 +120,55 @@ spec fn billable(
   })
 }
 
-// Returns how many nights are billed, and what they cost.
-fn Booked.charge(self, month: YearMonth, finished: Date, rates: Rates) -> (Size, Dollars) {
-  claim result.0 == @occupied(month, finished)
-  claim result.1.units == @cost(month, finished, rates)
-  claim if @has_one_rate(rates) { result.1.units == rates.current.units * result.0 }
+// How many of the first `count` bookings are billed at this rate.
+spec fn Booked.nights_at(
+  self,
+  rate: NightlyRate,
+  count: Int,
+  month: YearMonth,
+  finished: Date,
+  rates: Rates,
+) -> Int {
+  require count <= @nights.size
+
+  range_list(0, count).count(at => @is_billed(at, month, finished) and @rate_at(at, rates) == rate)
+}
+
+// Whether this is the worker's line, and has as many nights at each rate as they're billed for.
+spec fn Booked.is_listed_on(
+  self,
+  line: Line,
+  month: YearMonth,
+  finished: Date,
+  rates: Rates,
+) -> Bool {
+  line.worker_id == @worker_id and every rate: NightlyRate {
+    line.nights_at(rate) == @nights_at(rate, @nights.size, month, finished, rates)
+  }
+}
+
+fn Booked.charge(self, month: YearMonth, finished: Date, rates: Rates) -> Line {
+  claim result.nights == @occupied(month, finished)
+  claim result.amount.units == @cost(month, finished, rates)
+  claim if @has_one_rate(rates) { result.amount.units == rates.current.units * result.nights }
+  claim @is_listed_on(result, month, finished, rates)
 
   (first, last) = (month.first_day().day_number(), min(month.last_day(), finished).day_number())
-  var count = 0, amount: Dollars = 0
+  var line = Line { worker_id: @worker_id, worker: @worker }
   for at, night in @nights {
+    invariant line.nights == range_list(0, at).count(done => @is_billed(done, month, finished))
+    invariant every rate: NightlyRate {
+      line.nights_at(rate) == @nights_at(rate, at, month, finished, rates)
+    }
+
     if @rooms[at] is not none and first <= night <= last {
-      count += 1
-      amount += @late_rates[at] else rates.at(Closing(night, @check_in_hours[at]))
+      line.add_night(@late_rates[at] else rates.at(Closing(night, @check_in_hours[at])))
     }
   }
 
-  (count, amount)
+  line
 }
 
-data Line { worker_id: WorkerId, worker: Text, nights: NightsInMonth, amount: Dollars }
 data Charges { lines: List<Line>, nights: Int, total: Dollars }
 
 fn charge(workers: [Booked], month: YearMonth, finished: Date, rates: Rates) -> Charges {
@@ -111,18 +186,10 @@ fn charge(workers: [Booked], month: YearMonth, finished: Date, rates: Rates) -> 
       every line in charges.lines { line.amount.units == rates.current.units * line.nights }
     }
 
-    (nights, amount) = booked.charge(month, finished, rates)
-    if nights > 0 {
-      charges.lines.push(Line {
-        worker_id: booked.worker_id,
-        worker: booked.worker,
-        nights,
-        amount,
-      })
-    }
-
-    charges.nights += nights
-    charges.total += amount
+    line = booked.charge(month, finished, rates)
+    charges.nights += line.nights
+    charges.total += line.amount
+    if line.nights > 0 { charges.lines.push(line) }
   }
 
   charges
@@ -159,6 +226,11 @@ fn make_bill(
   ) == billable(workers, month, finished, rates)
   claim result.charges.value.total.units
     == result.charges.value.lines.sum(line => line.amount.units)
+
+  // A line's rates are those that its worker's nights cost.
+  claim every line in result.charges.value.lines {
+    any booked in workers { booked.is_listed_on(line, month, finished, rates) }
+  }
 
   // If the rate hasn't changed, each line is just that rate times its nights.
   claim if every booked in workers { booked.has_one_rate(rates) } {

@@ -25,8 +25,10 @@ test "an employer pays for its workers' regular and temporary rooms, but not for
     // Bo has BBAA, and Cy has B???.
     bill = bolt.get("/employers/2/bills/2027-03")
     expect bill.json_at("lines")
-      == `[{"worker_id":2,"worker":"Bo","nights":4,"amount":602.00},`
-        + `{"worker_id":3,"worker":"Cy","nights":1,"amount":150.50}]`
+      == `[{"worker_id":2,"worker":"Bo","nights":4,"amount":602.00,`
+        + `"rates":[{"nightly_rate":150.50,"nights":4,"amount":602.00}]},`
+        + `{"worker_id":3,"worker":"Cy","nights":1,"amount":150.50,`
+        + `"rates":[{"nightly_rate":150.50,"nights":1,"amount":150.50}]}]`
     expect bill.json_at("total") == "752.50"
     expect (billed_nights(1), billed_nights(2)) == (3, 5)
     expect acme.get("/employers/2/bills/2027-03").status() == 404

@@ -49,7 +49,9 @@ test "a new rate shows at once, and is charged for the nights that are booked ah
     let_pass(24h * 32)
     march = acme.get("/employers/1/bills/2027-03")
     expect march.json_at("employer") == changed.body
-    expect march.json_at("lines") == `[{"worker_id":1,"worker":"Ann","nights":3,"amount":598.50}]`
+    expect march.json_at("lines")
+      == `[{"worker_id":1,"worker":"Ann","nights":3,"amount":598.50,`
+        + `"rates":[{"nightly_rate":199.50,"nights":3,"amount":598.50}]}]`
     expect march.json_at("total") == "598.50"
   })
 }
@@ -210,6 +212,9 @@ test "a night costs the rate of the moment when it closed, even before 18:00" {
 
     let_pass(24h * 32)
     expect amounts() == ["395.00", "210.00", "200.00"] and total() == "805.00"
+    expect bill().json_at("lines.0.rates")
+      == `[{"nightly_rate":185.00,"nights":1,"amount":185.00},`
+        + `{"nightly_rate":210.00,"nights":1,"amount":210.00}]`
   })
 }
 
