@@ -212,6 +212,63 @@ test "a worker who is waiting gets a freed room before the changed worker is len
   })
 }
 
+// Ann has A on the 5th to the 7th. Di has B on the one of those that's furthest from Cy's night,
+// and C on the others. They all have the 20th too, so Bo and Ed, who are workers 4 and 5, will
+// wait.
+fn camp_with_di_in_two_rooms(cy_night: Int) -> TestClient {
+  (acme, a, b, c) = (new_employer("Acme"), new_room("A"), new_room("B"), new_room("C"))
+  _ = put_schedule(acme, new_regular(acme, "Ann", a, []), [], [5, 6, 7, 20])
+  _ = put_schedule(acme, new_regular(acme, "Cy", b, []), [], [cy_night, 20])
+  di = new_regular(acme, "Di", b, [])
+  for (name, room) in [("Bo", a), ("Ed", a), ("Fay", c)] { _ = new_regular(acme, name, room, []) }
+  _ = put_schedule(acme, di, [], [5, 6, 7, 20])
+  acme
+}
+
+test "a waiting worker gets the room that's free for the whole stay, however it was booked" {
+  (cy_night, first_booked, di_chart) = each((7, 5, "....BCC"), (5, 7, "....CCB"))
+  does_ed_book = each(true, false)
+  with_server(() => {
+    (acme, di, bo, ed) = (camp_with_di_in_two_rooms(cy_night), 3, 4, 5)
+    expect chart(di).starts_with(di_chart)
+    _ = put_schedule(acme, bo, [], [first_booked])
+    if does_ed_book { _ = put_schedule(acme, ed, [], [20]) }
+    _ = put_schedule(acme, bo, [], [5, 6, 7])
+    expect chart(bo) == "....???"
+
+    _ = put_schedule(acme, di, [], [20])
+    expect chart(bo) == "....CCC"
+    if does_ed_book { expect chart(ed).ends_with("?") }
+  })
+}
+
+test "the rest of a waiting worker's stay doesn't go ahead of a night that was booked before it" {
+  with_server(() => {
+    (acme, di, bo, ed) = (camp_with_di_in_two_rooms(7), 3, 4, 5)
+    _ = (put_schedule(acme, bo, [], [5]), put_schedule(acme, ed, [], [7]))
+    _ = put_schedule(acme, bo, [], [5, 6, 7])
+    _ = put_schedule(acme, di, [], [20])
+    expect (chart(bo), chart(ed)) == ("....C??", "......C")
+  })
+}
+
+test "the stay of a waiting worker whose new hours fit a room includes the nights that they add" {
+  (waiting, blocked) = each((2, 4), (4, 2))
+  with_server(() => {
+    acme = new_employer("Acme")
+    (a, b, c) = (new_room("A"), new_same_day_room("B"), new_same_day_room("C"))
+    _ = new_regular(acme, "Ann", a, [stretch(2, 4)])
+    _ = put_schedule(acme, new_regular(acme, "Cy", b, []), [], [1, blocked, 5], 12, 17)
+    _ = put_schedule(acme, new_regular(acme, "Di", c, []), [], [1, 5], 12, 17)
+    bo = new_regular(acme, "Bo", a, [])
+    _ = put_schedule(acme, bo, [], [waiting], check_out: 9)
+    expect chart(bo).ends_with("?")
+
+    _ = put_schedule(acme, bo, [], [2, 3, 4], check_in: 21)
+    expect chart(bo) == ".CCC"
+  })
+}
+
 test "when several schedules change at once, each room goes to one worker" {
   with_server(() => {
     (acme, room, _) = (new_employer("Acme"), new_room("A"), new_room("B"))
