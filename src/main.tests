@@ -683,13 +683,74 @@ test "spare rooms are lent first, and a room is withdrawn just when it's unused"
 // ## A tangled camp
 // With nine workers and scattered nights, many are guests in a room whose regular is a guest too.
 
-fn Camp.give_nights(edit self, worker: Int, days: [Int]) {
+// How many nights in a row, around this one, the worker could have the room for, of those that they
+// were `waiting` for.
+fn Camp.count_stay(self, room: Int, night: Slept, waiting: [Slept]) -> Int {
+  var count = 1
+  for step in [-1, 1] {
+    var next = Slept { ..night, day: night.day + step }
+    while waiting.has(next)
+        and (@nights.has(Slept { ..next, room })
+          or @nights.has(next) and not @is_blocked(room, next)) {
+      count += 1
+      next.day += step
+    }
+  }
+
+  count
+}
+
+// Lends a room for each of these nights that has none. They're in the order that they were booked.
+fn Camp.lend_rooms(self, in_order: [Slept]) -> List<Slept> {
+  var after = Camp { ..self, nights: copy in_order }
+  waiting = in_order.filter(night => night.room is none and @is_open(night))
+  for at, night in in_order {
+    if not waiting.has(night) { continue }
+    free = @cleaning.keys().filter(room => not after.is_blocked(room, night))
+    after.nights[at].room = copy free.min_by(room => {
+      is_last_nights = after.nights.any(last => {
+        (last.worker, last.day, last.room) == (night.worker, night.day - 1, some(room))
+      })
+
+      (not is_last_nights, -after.count_stay(room, night, waiting), @is_regular_room(room), room)
+    })
+  }
+
+  after.nights
+}
+
+fn Camp.send_all_back(self, in_order: [Slept]) -> List<Slept> {
+  var after = copy in_order
+  for at in 0..after.size { after = @send_back(after, at) else continue }
+  after
+}
+
+fn by_date(nights: [Slept]) -> List<Slept> { nights.sorted_by(night => (night.day, night.worker)) }
+
+// Checks every night's room afterwards. `in_order` has the nights as they were booked.
+fn Camp.give_nights(edit self, edit in_order: List<Slept>, worker: Int, days: [Int]) {
   edit noted = @workers.get(worker) else panic("it was added")
   noted.days = Set.of(days)
-  hours = noted.hours
+  (hours, regular) = (noted.hours, noted.regular else panic("they all have one"))
+
+  in_order.retain(night => @nights.has(night) and @has_night(night.worker, night.day))
+  in_order = @send_all_back(in_order)
+  for day in Set.of(days).keys().sorted() {
+    var new = Slept { worker, day, room: regular, regular }
+    if in_order.any(night => night.is_same_night(new)) { continue }
+    if in_order.any(night => night.room == regular and @are_too_near(regular, night, new)) {
+      new.room = none
+    }
+
+    in_order.push(new)
+  }
+
+  in_order = @lend_rooms(in_order)
+
   reply = put_schedule(@employers[worker % 2], worker, [], days, hours.check_in, hours.check_out)
   expect reply.status() == 200
   @check_change()
+  expect @nights == by_date(in_order)
 }
 
 test "workers go back in the order that they were booked, and all do once they fit" (seed: u64) {
@@ -698,25 +759,13 @@ test "workers go back in the order that they were booked, and all do once they f
   with_server(() => {
     var rng = random.new(seed), camp = new_camp(9)
     if uses_hours { camp.start_using_hours(edit rng) }
-    var in_order = List<Slept>()  // The nights, as they were booked.
+    var in_order = List<Slept>()
     for _ in 0..60 {
       var days = List<Int>()
       for _ in 0..rng.below(9) { days.push(1 + rng.below(14)) }
       worker = 1 + rng.below(9)
       camp.note_hours(worker, camp.draw_hours(edit rng))
-      in_order.retain(night => camp.nights.has(night))
-      camp.give_nights(worker, days)
-
-      in_order.retain(night => night.worker != worker or days.has(night.day))
-      for at in 0..in_order.size { in_order = camp.send_back(in_order, at) else continue }
-      for edit night in in_order {
-        now = camp.nights.first_where(other => other.is_same_night(night)) else panic("it was kept")
-        regular = camp.regular(night.worker)
-        expect (now.room == regular) == (night.room == regular)
-        night = now
-      }
-
-      in_order += camp.nights.filter(night => not in_order.has(night))
+      camp.give_nights(edit in_order, worker, days)
     }
 
     // Each worker gives up the nights that clash with a roommate's, so every pairing fits.
@@ -727,10 +776,39 @@ test "workers go back in the order that they were booked, and all do once they f
         night.worker == worker and not roommates.any(other => camp.are_too_near(room, night, other))
       })
 
-      camp.give_nights(worker, kept.map(night => night.day))
+      camp.give_nights(edit in_order, worker, kept.map(night => night.day))
     }
 
     expect camp.collisions() == []
+  })
+}
+
+test "a waiting worker is lent the room that's free the longest, however the stay was booked" (
+  seed: u64,
+) {
+  set_time_limit(5m)
+  with_server(() => {
+    var rng = random.new(seed), camp = new_camp(12), in_order = List<Slept>()
+
+    // Workers 3, 6, 9 and 12 share the first room, which the last of them never leaves.
+    all_days: List<Int> = [1, 2, 3, 4, 5, 6, 7, 8]
+    camp.give_nights(edit in_order, 12, all_days)
+    for _ in 0..3 {
+      // Worker 9 has to go from one of the other two rooms to the next, and so holds up both.
+      ends = if rng.below(2) == 0 { [1, 8] } else { [8, 1] }
+      for worker in [1, 2] { camp.give_nights(edit in_order, worker, [ends[worker - 1]]) }
+      camp.give_nights(edit in_order, 9, all_days)
+
+      var wanted = Map<Int, List<Int>>()
+      for _ in 0..10 {
+        worker = if rng.below(3) == 0 { 3 } else { 6 }
+        edit days = wanted.get_or_insert(worker, [])
+        days.push(1 + rng.below(8))
+        camp.give_nights(edit in_order, worker, days)
+      }
+
+      for worker in [9, 3, 6, 1, 2] { camp.give_nights(edit in_order, worker, []) }
+    }
   })
 }
 
