@@ -39,7 +39,7 @@
 - A guest keeps a temporary room even against that room's own regular, if the regular's schedule changes later. Renewing a rotation counts as a change.
 - A displaced worker is moved back as soon as the regular room is free, even for tonight unless that's closed, and before the changed worker's new nights are booked. Workers who have been lent each other's rooms go back together.
 - When several workers are waiting for a room, the night that was booked first is tried first. Changing a worker's regular room books all of their upcoming nights again, behind everyone else's, except a closed one.
-- A temporary room is last night's room if that's still free, or else the one that's free the longest, or else one that's nobody's regular room, or else the one that was added first. Free the longest counts just the nights in a row that the worker needs it for. A room that's already lent stays lent.
+- A temporary room is last night's room if that's still free, or else the one that's free the longest, or else one that's nobody's regular room, or else the one that was added first. Free the longest counts just the nights in a row that the worker needs it for, whenever each was booked, both before and after the night that's being tried. A room that's already lent stays lent.
 - Workers of different employers may share a room. An employer sees its workers' rooms, but not who else uses them. It may infer from a collision that a room is taken, and so when a roommate is in camp, and from the gaps in its workers' ids how many others have been added.
 - Only an employer changes its workers' schedules. The manager can't.
 - Changes take turns, and a search for temporary rooms reads every room. With 20,000 workers and no spare room, that takes 2 to 12 s, and a change that has waited 30 s gets a 503.

@@ -1,6 +1,9 @@
 // Chooses temporary rooms.
-import ./calendar { Calendar, RoomId, Sleeper }
+import ./calendar { Calendar, RoomId, Sleeper, WorkerId }
 import ./schedule { Night }
+
+// The rooms that one change has lent so far.
+pub type Loans = Map<(WorkerId, Night), RoomId>
 
 // Whether `rooms`, which goes with `nights`, gives this room for this night.
 spec fn is_lent(room_id: RoomId, night: Night, nights: [Night], rooms: [RoomId?]) -> Bool {
@@ -8,7 +11,14 @@ spec fn is_lent(room_id: RoomId, night: Night, nights: [Night], rooms: [RoomId?]
 }
 
 // Books a room for each of the worker's nights, and returns it, or none where no room is free.
-pub fn lend(edit calendars: [Calendar], worker: Sleeper, nights: [Night]) -> List<RoomId?> {
+// `awaited` has those nights, and any others that the worker is waiting for.
+pub fn lend(
+  edit calendars: [Calendar],
+  edit loans: Loans,
+  worker: Sleeper,
+  nights: [Night],
+  awaited: Set<Night>,
+) -> List<RoomId?> {
   claim result.size == nights.size
 
   // Nobody is put out of a room to make space.
@@ -39,12 +49,13 @@ pub fn lend(edit calendars: [Calendar], worker: Sleeper, nights: [Night]) -> Lis
   }
 
   var rooms = List<RoomId?>(), chosen: Size? = none
-  for at, night in nights {
+  for night in nights {
     can_stay = chosen is some(i) and calendars[i].can_stay_on(worker, night)
-    if not can_stay { chosen = best_room(calendars, worker, nights[at..]) }
+    if not can_stay { chosen = best_room(calendars, loans, worker, night, awaited) }
 
     if chosen is some(i) {
       _ = calendars[i].book(worker, night)
+      loans[(worker.worker_id, night)] = calendars[i].room_id
       rooms.push(calendars[i].room_id)
     } else {
       rooms.push(none)
@@ -54,35 +65,55 @@ pub fn lend(edit calendars: [Calendar], worker: Sleeper, nights: [Night]) -> Lis
   rooms
 }
 
-// Returns the position of the room to give the worker for the first of `nights`. To save them from
-// moving, that's last night's room, or else the one that they can stay in the longest. A tie goes
-// to the one that's listed first.
-fn best_room(calendars: [Calendar], worker: Sleeper, nights: [Night]) -> Size? {
-  require not nights.is_empty()
+// Returns the position of the room to give the worker for this night. To save them from moving,
+// that's last night's room, or else the one that they can stay in the longest. A tie goes to the
+// one that's listed first.
+fn best_room(
+  calendars: [Calendar],
+  loans: Loans,
+  worker: Sleeper,
+  night: Night,
+  awaited: Set<Night>,
+) -> Size? {
   claim match result {
-    some(i) => i < calendars.size and not calendars[i].blocks(worker, nights[0])
-    none => every calendar in calendars { calendar.blocks(worker, nights[0]) }
+    some(i) => i < calendars.size and not calendars[i].blocks(worker, night)
+    none => every calendar in calendars { calendar.blocks(worker, night) }
   }
 
   var best: Size? = none, longest = 0
   for i, calendar in calendars {
-    invariant longest >= 0 and (best is none) == (longest == 0)
-
-    if calendar.can_stay_on(worker, nights[0]) { return i }
-    stay = longest_stay(calendar, worker, nights)
-    if stay > longest { (best, longest) = (i, stay) }
+    if not calendar.is_free_for(worker, night) { continue }
+    if calendar.can_stay_on(worker, night) { return i }
+    stay = longest_stay(calendar, loans, worker, night, awaited)
+    if best is none or stay > longest { (best, longest) = (i, stay) }
   }
 
   best
 }
 
-// Counts how many of `nights` the worker could have this room for, until their first night away.
-fn longest_stay(calendar: Calendar, worker: Sleeper, nights: [Night]) -> Size {
-  claim if not nights.is_empty() { (result == 0) == calendar.blocks(worker, nights[0]) }
+// Counts the nights in a row, on both sides of this one, that the worker needs the room for and
+// could have it. A night that has just been lent a room only counts for that one.
+fn longest_stay(
+  calendar: Calendar,
+  loans: Loans,
+  worker: Sleeper,
+  night: Night,
+  awaited: Set<Night>,
+) -> Int {
+  var count = 1
+  for step in [-1, 1] {
+    var next = night
+    loop {
+      next = Night.of(next + step) else break
+      is_theirs = match loans.get((worker.worker_id, next)) {
+        some(room_id) => room_id == calendar.room_id
+        none => awaited.has(next) and calendar.is_free_for(worker, next)
+      }
 
-  for at, night in nights {
-    if night != nights[0] + at or not calendar.is_free_for(worker, night) { return at }
+      if not is_theirs { break }
+      count += 1
+    }
   }
 
-  nights.size
+  count
 }

@@ -16,7 +16,10 @@ fn lent(rooms: [Str], nights: [Night]) -> Text {
     calendars.push(calendar)
   }
 
-  lend(edit calendars, guest, nights).map(room => room.map(id => "{id}") else "?").join("")
+  var loans = Loans()
+  lend(edit calendars, edit loans, guest, nights, Set.of(nights))
+    .map(room => room.map(id => "{id}") else "?")
+    .join("")
 }
 
 test "one room for a whole stay is chosen over one that's free for part of it" {

@@ -8,7 +8,7 @@ import server/http
 import ./access { Bookings, Room, Turn }
 import ./calendar { Calendar, RoomId, Sleeper, WorkerId }
 import ./clock { Closing }
-import ./lending
+import ./lending { Loans }
 import ./returning { Displaced }
 import ./schedule { Night, Schedule }
 
@@ -80,8 +80,9 @@ fn settle(
   vacated = bring_back_regulars(edit tx, turn, freed)
   if worker.regular_room_id is some(room_id) {
     collisions = book_regular_room(edit tx, turn, worker, room_id, nights)
-    offer_to_waiting(edit tx, turn, vacated, if has_new_hours { worker.id } else { none })
-    book_temporary_rooms(edit tx, turn, worker, collisions)
+    changed = Changed { worker_id: worker.id, has_new_hours, collisions }
+    loans = lend_to_waiting(edit tx, turn, vacated, changed)
+    book_temporary_rooms(edit tx, turn, worker, changed.collisions, loans)
   } else {
     offer_to_waiting(edit tx, turn, vacated)
 
@@ -149,12 +150,18 @@ fn book_regular_room(
   collisions
 }
 
-fn book_temporary_rooms(edit tx: Tx, turn: Turn, worker: Subject, nights: [Night]) {
+fn book_temporary_rooms(
+  edit tx: Tx,
+  turn: Turn,
+  worker: Subject,
+  nights: [Night],
+  take loans: Loans,
+) {
   if nights.is_empty() { return }
 
   rooms = load_rooms_to_lend(edit tx, turn, access.rooms())
   var calendars = load_calendars(edit tx, turn, rooms, nights)
-  lent = lending.lend(edit calendars, worker.sleeper(), nights)
+  lent = lending.lend(edit calendars, edit loans, worker.sleeper(), nights, Set.of(nights))
   insert_bookings(edit tx, turn, worker, nights, at => lent[at])
 }
 
@@ -179,25 +186,36 @@ fn bring_back_regulars(edit tx: Tx, turn: Turn, freed: [RoomId]) -> List<RoomId>
   Set.of(freed + chosen.filter_map(booking => booking.room_id)).keys()
 }
 
-// Lends these rooms for any collisions that have no room yet. A worker `with_new_hours` may now fit
-// any room that's cleaned in hours, so they alone are offered those too.
-pub fn offer_to_waiting(
-  edit tx: Tx,
-  turn: Turn,
-  room_ids: [RoomId],
-  with_new_hours: WorkerId? = none,
-) {
-  if room_ids.is_empty() { return }
-  waiting = load_waiting(edit tx, turn)
-  if waiting.is_empty() { return }
+// Lends these rooms for any collisions that have no room yet.
+pub fn offer_to_waiting(edit tx: Tx, turn: Turn, room_ids: [RoomId]) {
+  _ = lend_to_waiting(edit tx, turn, room_ids, Changed {})
+}
 
+// The worker whose schedule or room has changed, if any, and their new nights that are still to be
+// lent a room.
+data Changed {
+  worker_id: WorkerId? = none,
+  has_new_hours: Bool = false,
+  collisions: List<Night> = [],
+}
+
+// A worker with new hours may now fit any room that's cleaned in hours, so they alone are offered
+// those too.
+fn lend_to_waiting(edit tx: Tx, turn: Turn, room_ids: [RoomId], changed: Changed) -> Loans {
+  var loans = Loans()
+  if room_ids.is_empty() { return loans }
+  waiting = load_waiting(edit tx, turn)
+  if waiting.is_empty() { return loans }
+
+  with_new_hours = if changed.has_new_hours { changed.worker_id } else { none }
   var offered = access.rooms().where("id = any({room_ids})")
   if waiting.any(booking => booking.worker.worker_id == with_new_hours) {
     offered = access.rooms().where("id = any({room_ids}) or cleaning_hours is not null")
   }
 
   rooms = load_rooms_to_lend(edit tx, turn, offered)
-  var calendars = load_calendars(edit tx, turn, rooms, waiting.map(booking => booking.night))
+  wanted = waiting.map(booking => booking.night) + changed.collisions
+  var calendars = load_calendars(edit tx, turn, rooms, wanted)
   freed = room_ids.filter_map(id => calendars.find_where(calendar => calendar.room_id == id))
   var moves = Map<RoomId, List<Int>>()
   for chunk in waiting.chunks_by(booking => booking.worker) {
@@ -209,13 +227,18 @@ pub fn offer_to_waiting(
         or freed.any(at => calendars[at].is_free_for(worker, booking.night))
     })
 
+    if bookings.is_empty() { continue }
+
+    var awaited = load_awaited(edit tx, turn, bookings[0].id)
+    if worker.worker_id == changed.worker_id { awaited.extend(changed.collisions) }
     nights = bookings.map(booking => booking.night)
-    for at, lent in lending.lend(edit calendars, worker, nights) {
+    for at, lent in lending.lend(edit calendars, edit loans, worker, nights, awaited) {
       if lent is some(room_id) { moves.get_or_insert(room_id, []).push(bookings[at].id) }
     }
   }
 
   for room_id, ids in moves { move_bookings(edit tx, turn, ids, room_id) }
+  loans
 }
 
 // ## Loading and saving
@@ -254,14 +277,27 @@ fn load_rooms_to_lend(edit tx: Tx, turn: Turn, rooms: sql.Rows<Room>) -> List<Ro
 }
 
 // The collisions that have no room.
+fn waiting_bookings(turn: Turn) -> sql.Rows<Bookings> {
+  access.bookings_for_planner(turn).read_only().where("""
+    room_id is distinct from regular_room_id and night >= {turn.now.tonight}
+      and room_id is null and regular_room_id is not null
+    """)
+}
+
 fn load_waiting(edit tx: Tx, turn: Turn) -> List<Displaced> {
   tx.all<Displaced>("""
     select id, {sleeper_columns}, {night_number} as night, regular_room_id, room_id
-    from {access.bookings_for_planner(turn)}
-    where room_id is distinct from regular_room_id and night >= {turn.now.tonight}
-      and room_id is null and regular_room_id is not null
-    order by id
+    from {waiting_bookings(turn)} where regular_room_id is not null order by id
     """)
+}
+
+// Every night that this booking's worker is waiting for.
+fn load_awaited(edit tx: Tx, turn: Turn, booking_id: Int) -> Set<Night> {
+  Set.of(tx.all<Night>("""
+    select {night_number} from {waiting_bookings(turn)}
+    where (employer_id, worker_id) = (
+      select employer_id, worker_id from {access.bookings_for_planner(turn)} where id = {booking_id})
+    """))
 }
 
 // The collisions that might be mended now that these rooms have a night free. They're those of the
