@@ -248,7 +248,7 @@ def check_ring(acme, start):
         assert call(acme, "GET", f"/collisions?worker_id={worker}")["items"] == []
 
 
-def main():
+def main(check):
     if not shutil.which("psql"):
         with open(os.environ["SKIP_FILE"], "w") as reason:
             reason.write("psql isn't installed")
@@ -260,11 +260,12 @@ def main():
             settings = {**os.environ, "PORT": str(port), "MANAGER_TOKEN": MANAGER}
             servers.append(subprocess.Popen([os.environ["PROGRAM"]], env=settings))
             wait_until_ready(port)
-        check_camp()
+        check()
     finally:
         for server in servers:
             server.terminate()
             server.wait()
 
 
-main()
+if __name__ == "__main__":
+    main(check_camp)

@@ -1,0 +1,96 @@
+#!/usr/bin/env python3
+"""Changes a camp of 20,000 workers who are booked two years ahead. Filling it takes some minutes.
+
+Name the camp, which is one of CAMPS. Set PROGRAM to the built server, PORT to the first of two free
+ports, and DATABASE_URL to an empty database.
+"""
+import sys
+from datetime import date, timedelta
+from pathlib import Path
+
+sys.path.insert(0, str(Path(__file__).resolve().parent.parent / "test"))
+from full_camp import MANAGER, call, main, sql
+
+
+class Camp:
+    def __init__(self, rooms, workers, has_room):
+        """`workers` gives worker n's regular room and rotation, and `has_room` the days that they have it."""
+        # This is tomorrow, so that midnight can pass while the script runs.
+        self.start = date.fromisoformat(sql("select (now() at time zone 'America/Edmonton')::date + 1"))
+        call(MANAGER, "POST", "/employers", {"name": "Acme", "nightly_rate": 185})
+        self.acme = call(MANAGER, "POST", "/employers/1/token", {})["token"]
+        plan = f"(select n, {workers} from generate_series(1, 20000) n) plan (id, room, began, nights_on, nights_off)"
+        sql(f"""
+            insert into room (name, cleaning_nights, cleaning_hours) {rooms};
+            insert into worker (id, employer_id, name, regular_room_id, schedule)
+              select id, 1, 'Worker ' || id, room, jsonb_build_object('extra_nights', '[]'::jsonb, 'rotations',
+                case when nights_on = 0 then '[]' else jsonb_build_array(jsonb_build_object(
+                  'first_night', date '{self.start}' + began, 'last_night', date '{self.start}' + 729,
+                  'nights_on', nights_on, 'nights_off', nights_off)) end)
+              from {plan}""")
+
+        # Checking the database's rules for each of these rows would take too long.
+        sql("alter table booking disable trigger user")
+        for first in range(1, 20000, 1000):
+            sql(f"""
+                insert into booking (employer_id, worker_id, night, regular_room_id, room_id)
+                select 1, id, date '{self.start}' + day, room, case when {has_room} then room end
+                from {plan}, generate_series(0, 729) day
+                where id between {first} and {first + 999} and (day - began) % (nights_on + nights_off) < nights_on
+                order by id, day""")
+        sql("alter table booking enable trigger user; analyze room, worker, booking")
+
+    def rotate(self, worker, began, on, off, **hours):
+        rotation = {"first_night": str(self.start + timedelta(began)), "last_night": str(self.start + timedelta(729))}
+        body = {"rotations": [{**rotation, "nights_on": on, "nights_off": off}], "extra_nights": [], **hours}
+        return lent(call(self.acme, "PUT", f"/workers/{worker}/schedule", body))
+
+    def cancel(self, worker):
+        call(self.acme, "PUT", f"/workers/{worker}/schedule", {"rotations": [], "extra_nights": []})
+
+
+def lent(outcome):
+    return [collision["temporary_room_id"] for collision in outcome["collisions"]]
+
+
+def move(worker, room):
+    return lent(call(MANAGER, "PUT", f"/workers/{worker}/room", {"room_id": room, "allow_collisions": True}))
+
+
+def clean(room, **cleaning):
+    call(MANAGER, "PUT", f"/rooms/{room}/cleaning", cleaning)
+
+
+def check_spare():
+    """Each worker but the last has a room of their own, and room 20,000 is spare."""
+    camp = Camp(
+        rooms="select n, 1, null from generate_series(1, 20000) n",
+        workers="""least(n, 19999), case when n < 19999 then -(n % 21) else 0 end,
+            case n when 19999 then 21 when 20000 then 0 else 14 end, 7""",
+        has_room="true",
+    )
+    assert camp.rotate(20000, 0, 1, 0) == [20000] * 600
+    camp.cancel(20000)
+    clean(1, cleaning_nights=2)
+    assert camp.rotate(20000, 0, 14, 7) == [20000] * 400
+    camp.cancel(20000)
+    clean(1, cleaning_nights=3)
+    assert move(5, 26) == [5] * 486
+
+
+def check_full():
+    """Each room has two regulars and is never empty. The second has no room on 7 nights in 21."""
+    camp = Camp(
+        rooms="select n, null, 4 from generate_series(1, 10000) n",
+        workers="(n + 1) / 2, -((n + 1) / 2 % 21) - 7 * (1 - n % 2), 14, 7",
+        has_room="id % 2 = 1 or (day - began) % 21 < 7",
+    )
+    assert camp.rotate(2, -8, 14, 7, check_in_hour=20) == [None] * 244
+    assert call(camp.acme, "GET", "/workers/2/schedule")["check_in_hour"] == 20
+
+
+CAMPS = {"spare": check_spare, "full": check_full}
+
+if len(sys.argv) != 2 or sys.argv[1] not in CAMPS:
+    sys.exit(f"Name one of: {', '.join(CAMPS)}")
+main(CAMPS[sys.argv[1]])
