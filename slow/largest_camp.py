@@ -4,6 +4,7 @@
 Name the camp, which is one of CAMPS. Set PROGRAM to the built server, PORT to the first of two free
 ports, and DATABASE_URL to an empty database.
 """
+import resource
 import sys
 from datetime import date, timedelta
 from pathlib import Path
@@ -61,6 +62,21 @@ def clean(room, **cleaning):
     call(MANAGER, "PUT", f"/rooms/{room}/cleaning", cleaning)
 
 
+def clean_every_room(nights="null", hours="null"):
+    sql(f"""
+        alter table room disable trigger user;
+        update room set cleaning_nights = {nights}, cleaning_hours = {hours};
+        alter table room enable trigger user""")
+
+
+def add_room():
+    return call(MANAGER, "POST", "/rooms", {"name": "New", "cleaning_hours": 4})["id"]
+
+
+def sleepers(room):
+    return [night["worker_id"] for night in call(MANAGER, "GET", f"/nights?room_id={room}")["items"]]
+
+
 def check_spare():
     """Each worker but the last has a room of their own, and room 20,000 is spare."""
     camp = Camp(
@@ -76,6 +92,18 @@ def check_spare():
     camp.cancel(20000)
     clean(1, cleaning_nights=3)
     assert move(5, 26) == [5] * 486
+    assert move(5, 5) == []
+
+    for cleaning, collisions in [({"nights": 7}, 730), ({"hours": 12}, 600), ({"hours": 4}, 548)]:
+        clean_every_room(**cleaning)
+        assert camp.rotate(20000, 0, 1, 0) == [20000] * collisions
+        camp.cancel(20000)
+
+    # Without the spare, the stay is made up of other workers' nights off.
+    call(MANAGER, "DELETE", "/rooms/20000")
+    rooms = camp.rotate(20000, 0, 1, 0)
+    assert len(rooms) == 548 and None not in rooms
+    assert len(camp.rotate(20000, 0, 1, 0, check_in_hour=12, check_out_hour=17)) == 600
 
 
 def check_full():
@@ -88,9 +116,35 @@ def check_full():
     assert camp.rotate(2, -8, 14, 7, check_in_hour=20) == [None] * 244
     assert call(camp.acme, "GET", "/workers/2/schedule")["check_in_hour"] == 20
 
+    clean(1, cleaning_hours=1)
 
-CAMPS = {"spare": check_spare, "full": check_full}
+    # Each night of a new room goes to the first of those who are waiting for it.
+    assert sleepers(add_room()) == [next(2 * r for r in range(1, 22) if (day + r) % 21 < 7) for day in range(730)]
+    assert len(move(19999, 2)) > 480
+    assert set(sleepers(10000)) > {20000}
+    call(MANAGER, "DELETE", "/workers/19997/room")
+    assert set(sleepers(9999)) > {19998}
+
+
+def check_crowded():
+    """Everyone wants the only room on every night."""
+    camp = Camp(rooms="values ('A', 1, null)", workers="1, 0, 1, 0", has_room="id = 1")
+    camp.cancel(1)
+    assert sleepers(1) == [2] * 730
+    assert sleepers(add_room()) == [3] * 730
+    clean(1, cleaning_hours=4)
+    assert camp.rotate(2, 0, 14, 7) == []
+    assert set(sleepers(1)) == {2, 3}
+    assert camp.rotate(20000, 0, 1, 0, check_in_hour=20) == [None] * 730
+
+
+CAMPS = {"spare": check_spare, "full": check_full, "crowded": check_crowded}
 
 if len(sys.argv) != 2 or sys.argv[1] not in CAMPS:
     sys.exit(f"Name one of: {', '.join(CAMPS)}")
 main(CAMPS[sys.argv[1]])
+
+# A request may use 1 GiB. The servers stay far below that, so it isn't just these changes that fit.
+megabytes = resource.getrusage(resource.RUSAGE_CHILDREN).ru_maxrss >> (20 if sys.platform == "darwin" else 10)
+print(f"{megabytes} MB at most")
+assert megabytes < 256

@@ -1,3 +1,6 @@
+import tasks
+import ./planner
+
 const ann = Sleeper { worker_id: 1, check_in_hour: 18, check_out_hour: 8 }
 const bo = Sleeper { ..ann, worker_id: 2 }
 
@@ -33,4 +36,27 @@ test "an empty night is enough for the longest cleaning hours" {
 test "settled nights may be too near each other, and a new night is judged against both" {
   var calendar = Calendar(1, :nights(2), Map.of_pairs([(Night(1), ann), (Night(2), bo)]))
   expect not calendar.book(bo, 3) and not calendar.book(ann, 4) and calendar.book(bo, 4)
+}
+
+// A search for temporary rooms has every room's calendar. This has a twentieth of the largest camp.
+test "the calendars of a full camp take at most a quarter of a request's memory" {
+  stay = each(1, 14, 730)
+  limit = planner.route_limits.memory else panic("the routes have one")
+  booked = tasks.isolated(limits: tasks.Limits { memory: limit / 20 / 4 }, () => {
+    var calendars = List.filled_by(1000, room_id => Calendar(room_id, :hours(4)))
+    var count = 0
+    for edit calendar in calendars {
+      for worker in [ann, bo] {
+        for night in 0..730 {
+          if night / stay % 2 == worker.worker_id % 2 and calendar.book(worker, night) {
+            count += 1
+          }
+        }
+      }
+    }
+
+    count
+  })
+
+  expect booked == 730_000
 }
