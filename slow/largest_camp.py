@@ -36,8 +36,9 @@ class Camp:
             sql(f"""
                 insert into booking (employer_id, worker_id, night, regular_room_id, room_id)
                 select 1, id, date '{self.start}' + day, room, case when {has_room} then room end
-                from {plan}, generate_series(0, 729) day
-                where id between {first} and {first + 999} and (day - began) % (nights_on + nights_off) < nights_on
+                from {plan}, generate_series(-1, 729) day
+                where id between {first} and {first + 999} and day >= began
+                  and (day - began) % (nights_on + nights_off) < nights_on
                 order by id, day""")
         sql("alter table booking enable trigger user; analyze room, worker, booking")
 
@@ -45,6 +46,14 @@ class Camp:
         rotation = {"first_night": str(self.start + timedelta(began)), "last_night": str(self.start + timedelta(729))}
         body = {"rotations": [{**rotation, "nights_on": on, "nights_off": off}], "extra_nights": [], **hours}
         return lent(call(self.acme, "PUT", f"/workers/{worker}/schedule", body))
+
+    def is_before(self, hour):
+        """Whether that hour is still to come, on the day before the start."""
+        return sql(f"select now() at time zone 'America/Edmonton' < date '{self.start}' - 1 + interval '{hour} hours'") == "t"
+
+    def sleepers(self, room):
+        nights = call(MANAGER, "GET", f"/nights?from={self.start}&room_id={room}")["items"]
+        return [night["worker_id"] for night in nights]
 
     def cancel(self, worker):
         call(self.acme, "PUT", f"/workers/{worker}/schedule", {"rotations": [], "extra_nights": []})
@@ -73,10 +82,6 @@ def add_room():
     return call(MANAGER, "POST", "/rooms", {"name": "New", "cleaning_hours": 4})["id"]
 
 
-def sleepers(room):
-    return [night["worker_id"] for night in call(MANAGER, "GET", f"/nights?room_id={room}")["items"]]
-
-
 def check_spare():
     """Each worker but the last has a room of their own, and room 20,000 is spare."""
     camp = Camp(
@@ -91,7 +96,7 @@ def check_spare():
     assert camp.rotate(20000, 0, 14, 7) == [20000] * 400
     camp.cancel(20000)
     clean(1, cleaning_nights=3)
-    assert move(5, 26) == [5] * 486
+    assert move(5, 26) == [5] * (486 if camp.is_before(18) else 485)
     assert move(5, 5) == []
 
     for cleaning, collisions in [({"nights": 7}, 730), ({"hours": 12}, 600), ({"hours": 4}, 548)]:
@@ -113,28 +118,28 @@ def check_full():
         workers="(n + 1) / 2, -((n + 1) / 2 % 21) - 7 * (1 - n % 2), 14, 7",
         has_room="id % 2 = 1 or (day - began) % 21 < 7",
     )
-    assert camp.rotate(2, -8, 14, 7, check_in_hour=20) == [None] * 244
+    assert camp.rotate(2, -8, 14, 7, check_in_hour=20) == [None] * (245 if camp.is_before(24) else 244)
     assert call(camp.acme, "GET", "/workers/2/schedule")["check_in_hour"] == 20
 
     clean(1, cleaning_hours=1)
 
     # Each night of a new room goes to the first of those who are waiting for it.
-    assert sleepers(add_room()) == [next(2 * r for r in range(1, 22) if (day + r) % 21 < 7) for day in range(730)]
+    assert camp.sleepers(add_room()) == [next(2 * r for r in range(1, 22) if (day + r) % 21 < 7) for day in range(730)]
     assert len(move(19999, 2)) > 480
-    assert set(sleepers(10000)) > {20000}
+    assert set(camp.sleepers(10000)) > {20000}
     call(MANAGER, "DELETE", "/workers/19997/room")
-    assert set(sleepers(9999)) > {19998}
+    assert set(camp.sleepers(9999)) > {19998}
 
 
 def check_crowded():
     """Everyone wants the only room on every night."""
     camp = Camp(rooms="values ('A', 1, null)", workers="1, 0, 1, 0", has_room="id = 1")
     camp.cancel(1)
-    assert sleepers(1) == [2] * 730
-    assert sleepers(add_room()) == [3] * 730
+    assert camp.sleepers(1) == [2] * 730
+    assert camp.sleepers(add_room()) == [3] * 730
     clean(1, cleaning_hours=4)
     assert camp.rotate(2, 0, 14, 7) == []
-    assert set(sleepers(1)) == {2, 3}
+    assert set(camp.sleepers(1)) == {2, 3}
     assert camp.rotate(20000, 0, 1, 0, check_in_hour=20) == [None] * 730
 
 

@@ -1,6 +1,7 @@
 // Who sleeps in one room, night by night. Every decision to give out a room is made from one of
 // these.
 import sql { Row }
+import ./roster { Roster }
 import ./schedule { CheckInHour, CheckOutHour, Night }
 
 pub type RoomId = Int
@@ -62,21 +63,24 @@ fn Cleaning.is_too_near(self, worker: Sleeper, night: Night, other: Sleeper, tak
   }
 }
 
-// A night has one sleeper at most, since it's the Map's key.
+// A night has one sleeper at most, since a Roster can't hold more.
 pub type Calendar {
   pub readonly room_id: RoomId,
   pub readonly cleaning: Cleaning,
-  pub readonly sleepers: Map<Night, Sleeper>,
+  pub readonly sleepers: Roster,
 
   // The past and closed nights that it began with. The room may have had a shorter cleaning then.
   pub readonly settled: Set<Night>,
 }
-  claim every night in @settled { @sleepers.has(night) }
+  claim every night in @settled { @sleepers.get(night) is not none }
 
   // There's time to clean between any two different workers, unless both nights are settled.
-  claim every earlier, leaver in @sleepers {
-    every later, arriver in @sleepers {
-      if earlier < later and leaver.worker_id != arriver.worker_id {
+  claim every earlier: Night {
+    every later: Night {
+      if earlier < later
+          and @sleepers.get(earlier) is some(leaver)
+          and @sleepers.get(later) is some(arriver)
+          and leaver.worker_id != arriver.worker_id {
         @cleaning.fits_between(leaver, earlier, arriver, later)
           or @settled.has(earlier) and @settled.has(later)
       }
@@ -86,15 +90,26 @@ pub type Calendar {
 pub fn Calendar.new(
   room_id: RoomId,
   cleaning: Cleaning,
-  take settled: Map<Night, Sleeper> = Map(),
+  settled: Map<Night, Sleeper> = Map(),
 ) -> Calendar {
-  Calendar { room_id, cleaning, settled: Set.of(settled.keys()), sleepers: settled }
+  var sleepers = Roster()
+  for night, sleeper in settled {
+    invariant every done: Night {
+      (sleepers.get(done) is not none) == (settled.has(done) and not _rest.has(done))
+    }
+
+    sleepers.put(night, sleeper)
+  }
+
+  Calendar { room_id, cleaning, sleepers, settled: Set.of(settled.keys()) }
 }
 
 // Whether someone else has the room on this night, or too near it for the room to be cleaned. Nor
 // can a worker book a night that they have again, with other hours.
 pub spec fn Calendar.blocks(self, worker: Sleeper, night: Int) -> Bool {
-  any taken, other in @sleepers { @cleaning.keeps_out(worker, night, other, taken) }
+  any taken: Night {
+    @sleepers.get(taken) is some(other) and @cleaning.keeps_out(worker, night, other, taken)
+  }
 }
 
 // Whether everyone who had a night in `earlier` still has it, with the same room and hours.
@@ -102,7 +117,9 @@ pub spec fn Calendar.keeps_everyone_in(self, earlier: Calendar) -> Bool {
   @room_id == earlier.room_id
     and @cleaning == earlier.cleaning
     and @settled == earlier.settled
-    and every night, sleeper in earlier.sleepers { @sleepers.get(night) == some(sleeper) }
+    and every night: Night {
+      if earlier.sleepers.get(night) is some(sleeper) { @sleepers.get(night) == some(sleeper) }
+    }
 }
 
 pub fn Calendar.is_free_for(self, worker: Sleeper, night: Night) -> Bool {
@@ -169,13 +186,13 @@ pub fn Calendar.book(edit self, worker: Sleeper, night: Night) -> Bool {
   claim result == not (old self).blocks(worker, night)
   claim every other: Night {
     @sleepers.get(other)
-      == if result and other == night { some(worker) } else { (old @sleepers).get(other) }
+      == if result and other == night { some(worker) } else { (old self).sleepers.get(other) }
   }
 
   // Whoever had the room first keeps it.
   claim @keeps_everyone_in(old self)
 
   if not @is_free_for(worker, night) { return false }
-  @sleepers[night] = worker
+  @sleepers.put(night, worker)
   true
 }

@@ -35,9 +35,11 @@ pub fn lend(
 
   // Nothing else is booked, so a room that isn't returned stays free for whoever is waiting next.
   claim every i, calendar in calendars {
-    every taken, sleeper in calendar.sleepers {
-      (old calendars)[i].sleepers.get(taken) == some(sleeper)
-        or sleeper == worker and is_lent(calendar.room_id, taken, nights, result)
+    every taken: Night {
+      if calendar.sleepers.get(taken) is some(sleeper) {
+        (old calendars)[i].sleepers.get(taken) == some(sleeper)
+          or sleeper == worker and is_lent(calendar.room_id, taken, nights, result)
+      }
     }
   }
 

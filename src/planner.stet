@@ -243,6 +243,9 @@ fn lend_to_waiting(edit tx: Tx, turn: Turn, room_ids: [RoomId], changed: Changed
 
 // ## Loading and saving
 
+// Rows take far more memory than calendars do, so a statement reads at most this many nights.
+const page_size = 100_000
+
 // A booking's night, as a Night.
 const night_number: Sql = "(night - date '1970-01-01')"
 const sleeper_columns: Sql = "worker_id, check_in_hour, check_out_hour"
@@ -371,23 +374,50 @@ fn is_settled(turn: Turn, worker: Sleeper, night: Night) -> Bool {
   Closing(night, worker.check_in_hour) <= turn.now.last_closing
 }
 
-// Each calendar has just the bookings that could block one of `nights`, so book no others in it.
-// They're in the order of `rooms`.
-fn load_calendars(edit tx: Tx, turn: Turn, rooms: [Room], nights: [Night]) -> List<Calendar> {
-  reach = rooms.map(room => room.cleaning().reach()).max() else return []
-  var nearby = Set<Night>()
-  for night in nights {
-    for near in night - reach..=night + reach { nearby.add(near) }
+// The first and last nights of each run of those within `reach` of `nights`. Runs that are under
+// two weeks apart are joined, since it's quicker to read on than to look up the next.
+fn spans_around(nights: [Night], reach: Int) -> List<(Night, Night)> {
+  var spans = List<(Night, Night)>()
+  for night in nights.sorted() {
+    if edit spans.last() is some(span) and night - reach - span.1 < 14 {
+      span.1 = night + reach
+    } else {
+      spans.push((night - reach, night + reach))
+    }
   }
 
-  found = tx.all<Sleepers>("""
-    select room_id, {sleeper_columns}, array_agg({night_number}) as nights
-    from {access.bookings_for_planner(turn)}
-    where room_id = any({rooms.map(room => room.id.value)})
-      and night = any({dates(nearby.keys())}::date[])
-    group by room_id, {sleeper_columns}
-    """)
+  spans
+}
 
+// Each calendar is only sure to have the bookings that could block one of `nights`, so book no
+// others in it. They're in the order of `rooms`.
+fn load_calendars(edit tx: Tx, turn: Turn, rooms: [Room], nights: [Night]) -> List<Calendar> {
+  reach = rooms.map(room => room.cleaning().reach()).max() else return []
+  spans = spans_around(nights, reach)
+  nights_per_room = spans.sum(span => span.1 - span.0 + 1)
+  var calendars = List<Calendar>()
+  for page in rooms.chunks(page_size / max(nights_per_room, 1)) {
+    // The `offset` makes Postgres read one run of one room's nights at a time.
+    found = tx.all<Sleepers>("""
+      select room.id as room_id, sleeper.* from unnest({page.map(room => room.id.value)}::bigint[]) room (id),
+        lateral (
+          select {sleeper_columns}, array_agg({night_number}) as nights
+          from unnest(
+              {dates(spans.map(span => span.0))}::date[], {dates(spans.map(span => span.1))}::date[])
+              span (first_night, last_night),
+            lateral (
+              select night, {sleeper_columns} from {access.bookings_for_planner(turn)}
+              where room_id = room.id and night between span.first_night and span.last_night
+              offset 0) booking
+          group by {sleeper_columns}) sleeper
+      """)
+    calendars.append(make_calendars(turn, page, found))
+  }
+
+  calendars
+}
+
+fn make_calendars(turn: Turn, rooms: [Room], found: [Sleepers]) -> List<Calendar> {
   // Past and closed nights go in first, as they are, since they aren't judged against each other.
   var settled = Map<RoomId?, Map<Night, Sleeper>>()
   for sleepers in found {
