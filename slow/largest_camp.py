@@ -132,15 +132,15 @@ def check_full():
 
 
 def check_crowded():
-    """Everyone wants the only room on every night."""
-    camp = Camp(rooms="values ('A', 1, null)", workers="1, 0, 1, 0", has_room="id = 1")
+    """Everyone wants the only room on the same nights."""
+    camp = Camp(rooms="values ('A', 1, null::int)", workers="1, 0, 14, 7", has_room="id = 1")
     camp.cancel(1)
-    assert camp.sleepers(1) == [2] * 730
-    assert camp.sleepers(add_room()) == [3] * 730
+    assert camp.sleepers(1) == [2] * 490
+    assert camp.sleepers(add_room()) == [3] * 490
     clean(1, cleaning_hours=4)
-    assert camp.rotate(2, 0, 14, 7) == []
+    assert camp.rotate(2, 0, 7, 14) == []
     assert set(camp.sleepers(1)) == {2, 3}
-    assert camp.rotate(20000, 0, 1, 0, check_in_hour=20) == [None] * 730
+    assert camp.rotate(20000, 0, 14, 7, check_in_hour=20) == [None] * 490
 
 
 CAMPS = {"spare": check_spare, "full": check_full, "crowded": check_crowded}

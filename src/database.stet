@@ -395,5 +395,13 @@ pub Migrations is db.Schema {
         """,
     ),
     db_rules.drop("new_cleaning_fits_open_nights"),
+    // Collisions are read a page at a time, in the order that they were booked.
+    db.step(
+      "index_collisions_in_order",
+      """
+        create index concurrently if not exists collision_by_id on booking (id)
+          where room_id is distinct from regular_room_id
+        """,
+    ),
   ]
 }

@@ -119,3 +119,45 @@ fn longest_stay(
 
   count
 }
+
+// Where a free room may be. In a full camp, it would take too long to try every room for everyone
+// who's waiting. It stays true as more nights are booked.
+pub type Vacancies {
+  pub readonly nights: Set<Night> = Set(),  // Those on which any of the rooms is empty.
+
+  // By position among the calendars. A worker needs no cleaning beside their own nights, so they
+  // may fit a room of theirs that nobody else does.
+  for_strangers: Map<Night, List<Size>> = Map(),
+  by_sleeper: Map<WorkerId, Set<Size>> = Map(),
+}
+
+// Nobody has this id, and no hours leave more time for cleaning.
+const briefest_stranger = Sleeper { worker_id: -1, check_in_hour: 23, check_out_hour: 4 }
+
+// Looks at just these rooms, on these nights.
+pub fn Vacancies.new(calendars: [Calendar], room_ids: Set<RoomId>, nights: [Night]) -> Vacancies {
+  var found = Vacancies {}
+  for at, calendar in calendars {
+    if not room_ids.has(calendar.room_id) { continue }
+    for sleeper in calendar.sleepers.everyone {
+      found.by_sleeper.get_or_insert(sleeper.worker_id, Set()).add(at)
+    }
+
+    for night in nights {
+      if calendar.sleepers.get(night) is not none { continue }
+      found.nights.add(night)
+      if calendar.is_free_for(briefest_stranger, night) {
+        found.for_strangers.get_or_insert(night, []).push(at)
+      }
+    }
+  }
+
+  found
+}
+
+pub fn Vacancies.has_room_for(self, calendars: [Calendar], worker: Sleeper, night: Night) -> Bool {
+  @for_strangers.get(night) is some(open)
+      and open.any(at => calendars[at].is_free_for(worker, night))
+    or @by_sleeper.get(worker.worker_id) is some(own)
+      and own.any(at => calendars[at].is_free_for(worker, night))
+}

@@ -8,7 +8,7 @@ import server/http
 import ./access { Bookings, Room, Turn }
 import ./calendar { Calendar, RoomId, Sleeper, WorkerId }
 import ./clock { Closing }
-import ./lending { Loans }
+import ./lending { Loans, Vacancies }
 import ./returning { Displaced }
 import ./schedule { Night, Schedule }
 
@@ -80,7 +80,8 @@ fn settle(
   vacated = bring_back_regulars(edit tx, turn, freed)
   if worker.regular_room_id is some(room_id) {
     collisions = book_regular_room(edit tx, turn, worker, room_id, nights)
-    changed = Changed { worker_id: worker.id, has_new_hours, collisions }
+    waits_with_new_hours = has_new_hours and is_waiting(edit tx, turn, worker)
+    changed = Changed { worker_id: worker.id, waits_with_new_hours, collisions }
     loans = lend_to_waiting(edit tx, turn, vacated, changed)
     book_temporary_rooms(edit tx, turn, worker, changed.collisions, loans)
   } else {
@@ -173,17 +174,34 @@ fn book_temporary_rooms(
 // guests there went back too. Returns every room in which a night was freed.
 fn bring_back_regulars(edit tx: Tx, turn: Turn, freed: [RoomId]) -> List<RoomId> {
   if freed.is_empty() { return [] }
-  displaced = load_candidates(edit tx, turn, freed)
-  if displaced.is_empty() { return copy freed }
+  blockers = load_blockers(edit tx, turn, freed)
+  is_blocker = Set.of(blockers.map(booking => booking.id))
+  room_ids = Set.of(freed + blockers.filter_map(booking => booking.room_id)).keys()
+  displaced = open_collisions(turn).where("regular_room_id = any({room_ids})")
 
-  rooms = load_rooms(edit tx, Set.of(displaced.map(booking => booking.regular_room_id)).keys())
-  calendars = load_calendars(edit tx, turn, rooms, displaced.map(booking => booking.night))
-  chosen = returning.choose(calendars, displaced)
+  // Nobody waits for any of the others, so once one has been passed over, it can be left out.
+  var chosen = List<Displaced>(), after = 0
+  loop {
+    page = load_page(edit tx, displaced, after)
+    hopeful = blockers + (chosen + page).filter(booking => not is_blocker.has(booking.id))
+    chosen = choose_returning(edit tx, turn, hopeful.sorted_by(booking => booking.id))
+    if page.size < page_size { break }
+    after = page[page_size - 1].id
+  }
+
+  if chosen.is_empty() { return copy freed }
   tx.execute("""
     update {access.bookings_for_planner(turn)} set room_id = regular_room_id
     where id = any({chosen.map(booking => booking.id)})
     """)
   Set.of(freed + chosen.filter_map(booking => booking.room_id)).keys()
+}
+
+fn choose_returning(edit tx: Tx, turn: Turn, displaced: [Displaced]) -> List<Displaced> {
+  if displaced.is_empty() { return [] }
+  rooms = load_rooms(edit tx, Set.of(displaced.map(booking => booking.regular_room_id)).keys())
+  nights = Set.of(displaced.map(booking => booking.night)).keys()
+  returning.choose(load_calendars(edit tx, turn, rooms, nights), displaced)
 }
 
 // Lends these rooms for any collisions that have no room yet.
@@ -195,7 +213,7 @@ pub fn offer_to_waiting(edit tx: Tx, turn: Turn, room_ids: [RoomId]) {
 // lent a room.
 data Changed {
   worker_id: WorkerId? = none,
-  has_new_hours: Bool = false,
+  waits_with_new_hours: Bool = false,
   collisions: List<Night> = [],
 }
 
@@ -204,37 +222,44 @@ data Changed {
 fn lend_to_waiting(edit tx: Tx, turn: Turn, room_ids: [RoomId], changed: Changed) -> Loans {
   var loans = Loans()
   if room_ids.is_empty() { return loans }
-  waiting = load_waiting(edit tx, turn)
-  if waiting.is_empty() { return loans }
+  waiting = waiting_bookings(turn)
+  wanted = tx.all<Night>("select {night_number} from {waiting} group by night")
+  if wanted.is_empty() { return loans }
 
-  with_new_hours = if changed.has_new_hours { changed.worker_id } else { none }
+  with_new_hours = if changed.waits_with_new_hours { changed.worker_id } else { none }
   var offered = access.rooms().where("id = any({room_ids})")
-  if waiting.any(booking => booking.worker.worker_id == with_new_hours) {
+  if changed.waits_with_new_hours {
     offered = access.rooms().where("id = any({room_ids}) or cleaning_hours is not null")
   }
 
   rooms = load_rooms_to_lend(edit tx, turn, offered)
-  wanted = waiting.map(booking => booking.night) + changed.collisions
-  var calendars = load_calendars(edit tx, turn, rooms, wanted)
-  freed = room_ids.filter_map(id => calendars.find_where(calendar => calendar.room_id == id))
-  var moves = Map<RoomId, List<Int>>()
-  for chunk in waiting.chunks_by(booking => booking.worker) {
-    worker = chunk[0].worker
+  var calendars = load_calendars(edit tx, turn, rooms, wanted + changed.collisions)
+  var moves = Map<RoomId, List<Int>>(), after = 0
+  loop {
+    vacancies = Vacancies(calendars, Set.of(room_ids), wanted)
+    hopeful = waiting.where(
+      "night = any({dates(vacancies.nights.keys())}::date[]) or worker_id = {with_new_hours}"
+    )
+    page = load_page(edit tx, hopeful, after)
+    for chunk in page.chunks_by(booking => booking.worker) {
+      worker = chunk[0].worker
+      bookings = chunk.filter(booking => {
+        worker.worker_id == with_new_hours
+          or vacancies.has_room_for(calendars, worker, booking.night)
+      })
 
-    // In a full camp, it would take too long to try every room for everyone who's waiting.
-    bookings = chunk.filter(booking => {
-      worker.worker_id == with_new_hours
-        or freed.any(at => calendars[at].is_free_for(worker, booking.night))
-    })
+      if bookings.is_empty() { continue }
 
-    if bookings.is_empty() { continue }
-
-    var awaited = load_awaited(edit tx, turn, bookings[0].id)
-    if worker.worker_id == changed.worker_id { awaited.extend(changed.collisions) }
-    nights = bookings.map(booking => booking.night)
-    for at, lent in lending.lend(edit calendars, edit loans, worker, nights, awaited) {
-      if lent is some(room_id) { moves.get_or_insert(room_id, []).push(bookings[at].id) }
+      var awaited = load_awaited(edit tx, turn, bookings[0].id)
+      if worker.worker_id == changed.worker_id { awaited.extend(changed.collisions) }
+      nights = bookings.map(booking => booking.night)
+      for at, lent in lending.lend(edit calendars, edit loans, worker, nights, awaited) {
+        if lent is some(room_id) { moves.get_or_insert(room_id, []).push(bookings[at].id) }
+      }
     }
+
+    if page.size < page_size { break }
+    after = page[page_size - 1].id
   }
 
   for room_id, ids in moves { move_bookings(edit tx, turn, ids, room_id) }
@@ -279,18 +304,26 @@ fn load_rooms_to_lend(edit tx: Tx, turn: Turn, rooms: sql.Rows<Room>) -> List<Ro
     """)
 }
 
-// The collisions that have no room.
-fn waiting_bookings(turn: Turn) -> sql.Rows<Bookings> {
-  access.bookings_for_planner(turn).read_only().where("""
-    room_id is distinct from regular_room_id and night >= {turn.now.tonight}
-      and room_id is null and regular_room_id is not null
-    """)
+fn open_collisions(turn: Turn) -> sql.Rows<Bookings> {
+  open = access.bookings_for_planner(turn).read_only().where(access.is_open(turn.now))
+  open.where("room_id is distinct from regular_room_id")
 }
 
-fn load_waiting(edit tx: Tx, turn: Turn) -> List<Displaced> {
+fn waiting_bookings(turn: Turn) -> sql.Rows<Bookings> {
+  open_collisions(turn).where("room_id is null")
+}
+
+fn is_waiting(edit tx: Tx, turn: Turn, worker: Subject) -> Bool {
+  waiting =
+    waiting_bookings(turn).where("employer_id = {worker.employer_id} and worker_id = {worker.id}")
+  tx.one<Int>("select id from {waiting} limit 1") is not none
+}
+
+// The next of these collisions, in the order that they were booked. There may be millions.
+fn load_page(edit tx: Tx, collisions: sql.Rows<Bookings>, after: Int) -> List<Displaced> {
   tx.all<Displaced>("""
     select id, {sleeper_columns}, {night_number} as night, regular_room_id, room_id
-    from {waiting_bookings(turn)} where regular_room_id is not null order by id
+    from {collisions} where id > {after} and regular_room_id is not null order by id limit {page_size}
     """)
 }
 
@@ -303,24 +336,27 @@ fn load_awaited(edit tx: Tx, turn: Turn, booking_id: Int) -> Set<Night> {
     """))
 }
 
-// The collisions that might be mended now that these rooms have a night free. They're those of the
-// rooms' regulars, then those that their temporary rooms hold up, and so on. Only a guest can make
-// way, so it leaves out any that's blocked by another of the room's regulars. It leaves out closed
-// nights too, so those guests stay where they are.
-fn load_candidates(edit tx: Tx, turn: Turn, freed: [RoomId]) -> List<Displaced> {
-  bookings = access.bookings_for_planner(turn)
-  open = bookings.where(access.is_open(turn.now))
+// The guests who are in another displaced worker's way, and might go back now that these rooms have
+// a night free. They're the rooms' regulars, then those that their temporary rooms hold up, and so
+// on. Only a guest can make way, so it leaves out any who's blocked by another of the room's
+// regulars. It leaves out closed nights too, so those guests stay where they are.
+fn load_blockers(edit tx: Tx, turn: Turn, freed: [RoomId]) -> List<Displaced> {
+  (bookings, displaced) = (access.bookings_for_planner(turn), open_collisions(turn))
 
   // Postgres misjudges this statement. Left alone, it spends a second compiling it, and then joins
-  // whole tables. The `count` and the `offset` make it look up each booking's neighbors instead.
+  // whole tables. Each `count` and the `offset` make it look up each booking's neighbors
+  // instead.
   tx.execute("set local jit = off")
   tx.all<Displaced>("""
     with recursive hopeful as not materialized (
-      select booking.* from {open} join {access.rooms()} on room.id = booking.regular_room_id
-      where booking.room_id is distinct from booking.regular_room_id
+      select booking.* from {displaced} join {access.rooms()} on room.id = booking.regular_room_id
+      where booking.room_id is not null
         and 0 = (
           select count(*) filter (where other.room_id = other.regular_room_id) from {bookings} other
-          where other.room_id = room.id and {access.are_too_near})),
+          where other.room_id = room.id and {access.are_too_near})
+        and 0 < (
+          select count(*) from {access.rooms()} join {displaced} other on other.regular_room_id = room.id
+          where room.id = booking.room_id and {access.are_too_near})),
     candidate as (
       select * from hopeful where regular_room_id = any({freed})
       union

@@ -61,7 +61,9 @@ type Queue { waits_for: List<List<Size>>, holds_up: List<List<Size>>, is_decided
 fn Queue.new(calendars: [Calendar], displaced: [Displaced]) -> Queue {
   rooms = Map.of_pairs(List.filled_by(calendars.size, at => (calendars[at].room_id, at)))
   var positions = Map<(WorkerId, Night), Size>()
-  for at, booking in displaced { positions[(booking.worker.worker_id, booking.night)] = at }
+  for at, booking in displaced {
+    if booking.room_id is not none { positions[(booking.worker.worker_id, booking.night)] = at }
+  }
 
   var queue = Queue {
     waits_for: List.filled(displaced.size, []),

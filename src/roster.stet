@@ -4,13 +4,13 @@ import ./calendar { Sleeper }
 import ./schedule { Night }
 
 pub type Roster {
-  pub readonly sleepers: List<Sleeper> = [],  // Everyone who has a night, and maybe more than once.
+  pub readonly everyone: List<Sleeper> = [],  // A sleeper may be listed more than once.
   first_night: Night = 0,
 
   // For each night from the first, its sleeper's position counting from 1, or 0 if it has none.
   slots: List<u16> = [],
 }
-  claim every slot in @slots { slot <= @sleepers.size }
+  claim every slot in @slots { slot <= @everyone.size }
 
 pub fn Roster.new() -> Roster {
   claim every night: Night { result.get(night) is none }
@@ -20,7 +20,7 @@ pub fn Roster.new() -> Roster {
 
 pub fn Roster.get(self, night: Night) -> Sleeper? {
   slot = try @slots.get(night - @first_night)
-  if slot == 0 { none } else { @sleepers[slot - 1] }
+  if slot == 0 { none } else { @everyone[slot - 1] }
 }
 
 pub fn Roster.put(edit self, night: Night, sleeper: Sleeper) {
@@ -36,6 +36,6 @@ pub fn Roster.put(edit self, night: Night, sleeper: Sleeper) {
 
   at = night - @first_night
   if at >= @slots.size { @slots.grow_to(at + 1, 0) }
-  if @sleepers.last() != sleeper { @sleepers.push(sleeper) }
-  @slots[at] = u16(@sleepers.size)
+  if @everyone.last() != sleeper { @everyone.push(sleeper) }
+  @slots[at] = u16(@everyone.size)
 }
