@@ -2,6 +2,8 @@ import keys
 import tasks
 import server/scenarios { Reply, TestClient }
 import server/test_db
+import ./database
+import ./main
 import ./scenes {
   assign, chart, kept_by, let_pass, manager, new_employer, new_regular, new_room, new_same_day_room,
   put_schedule, rotation, stretch, wait_for_time, with_server,
@@ -578,6 +580,35 @@ test "when two workers' hours change at once and only one fits, just the later c
 
     expect statuses == (200, 200)
     expect "{chart(ann)} {chart(bo)}" is "A .?" | "? .A"
+  })
+}
+
+// ## Upgrades
+
+// The first version left this when Ann cancelled the 2nd. Bo and Cy are in each other's way.
+const stuck_camp: List<Sql> = [
+  "insert into room (name, cleaning_nights) values ('A', 1), ('B', 1)",
+  "insert into employer (name, nightly_rate) values ('Acme', 185)",
+  """
+    insert into worker (employer_id, name, regular_room_id, schedule) values
+      (1, 'Ann', 1, '\{"rotations": [], "extra_nights": []}'),
+      (1, 'Bo', 1, '\{"rotations": [], "extra_nights": ["2027-03-03"]}'),
+      (1, 'Cy', 2, '\{"rotations": [], "extra_nights": ["2027-03-04", "2027-03-05"]}'),
+      (1, 'Di', 1, '\{"rotations": [], "extra_nights": ["2027-03-05"]}')
+    """,
+  """
+    insert into booking (employer_id, worker_id, night, regular_room_id, room_id) values
+      (1, 2, '2027-03-03', 1, 2), (1, 3, '2027-03-04', 2, 1), (1, 3, '2027-03-05', 2, 2),
+      (1, 4, '2027-03-05', 1, null)
+    """,
+]
+
+test "a camp where everyone fits is put right by an upgrade" {
+  // The first version had 14 migrations, and the last one that didn't do this had 41.
+  count = each(14, 41)
+  test_db.run(main.main, database.Migrations.steps[..count], inserts: stuck_camp, () => {
+    expect [2, 3, 4].map(worker => chart(worker)) == ["..A", "...BB", "....A"]
+    expect manager().get("/collisions").int_at("items.size") == 0
   })
 }
 
