@@ -3,10 +3,14 @@
 import json { Json }
 import keys
 import random
+import sql
 import tasks
 import time { Date }
+import server/db { Schema }
 import server/scenarios { TestClient }
+import server/test_db
 import ./calendar { Cleaning }
+import ./database
 import ./employers { Dollars }
 import ./schedule { Rotation, Schedule }
 import ./scenes {
@@ -809,6 +813,92 @@ test "a waiting worker is lent the room that's free the longest, however the sta
 
       for worker in [9, 3, 6, 1, 2] { camp.give_nights(edit in_order, worker, []) }
     }
+  })
+}
+
+// ## Upgrades
+
+// Nights are in any room that's free, or in none, with no regard to the rules on who gets which.
+fn draw_old_camp(edit rng: random.Rng, has_hours: Bool) -> Camp {
+  var camp = Camp { employers: [], varies_hours: has_hours }
+  for room in 1..=4 {
+    camp.cleaning[room] = if has_hours {
+      draw_cleaning(edit rng)
+    } else {
+      :nights(1 + rng.below(2))
+    }
+  }
+
+  for id in 1..=worker_count {
+    camp.workers[id] = ModelWorker { regular: 1 + id % 3, hours: camp.draw_hours(edit rng) }
+  }
+
+  for _ in 0..30 {
+    (worker, day, room) = (1 + rng.below(worker_count), 1 + rng.below(8), 1 + rng.below(4))
+    edit noted = camp.workers.get(worker) else panic("it was added")
+    if not noted.days.add(day) { continue }
+    var night = Slept { worker, day, room, regular: noted.regular }
+    if rng.below(4) == 0 or camp.is_blocked(room, night) { night.room = none }
+    camp.nights.push(night)
+  }
+
+  camp
+}
+
+// The first version had no columns for hours.
+fn Camp.inserts(self) -> List<Sql> {
+  var rows: List<Sql> = ["insert into employer (name, nightly_rate) values ('Acme', 185)"]
+  for id, cleaning in @cleaning {
+    rows.push(match cleaning {
+      :nights(count) => "insert into room (name, cleaning_nights) values ({id}::text, {count})"
+      :hours(count) => "insert into room (name, cleaning_hours) values ({id}::text, {count})"
+    })
+  }
+
+  for _, worker in @workers {
+    rows.push(
+      "insert into worker (employer_id, name, regular_room_id) values (1, 'Worker', {worker.regular})"
+    )
+  }
+
+  for night in @nights {
+    (date, hours) = (march(night.day), @hours(night))
+    rows.push(
+      if @varies_hours {
+        """
+          insert into booking (employer_id, worker_id, night, regular_room_id, room_id, check_in_hour, check_out_hour)
+          values (1, {night.worker}, {date}, {night.regular}, {night.room}, {hours.check_in}, {hours.check_out})
+          """
+      } else {
+        """
+          insert into booking (employer_id, worker_id, night, regular_room_id, room_id)
+          values (1, {night.worker}, {date}, {night.regular}, {night.room})
+          """
+      }
+    )
+  }
+
+  rows
+}
+
+test "whatever an older version left, every rule holds by the first answer" (seed: u64) {
+  set_time_limit(5m)
+  (migrations, has_hours) = each((14, false), (41, true))
+  var rng = random.new(seed)
+  old_camp = Camp { ..draw_old_camp(edit rng, has_hours), today: 2, hour: 10 + rng.below(10) }
+  steps = database.Migrations.steps[..migrations]
+  test_db.run(main, steps, autostart: false, inserts: old_camp.inserts(), () => {
+    var camp = copy old_camp
+    camp.settle()
+    expected = by_date(camp.lend_rooms(camp.send_all_back(camp.nights)))
+
+    scenarios.wait(24h + 1h * (camp.hour - 2))
+    scenarios.start([])
+    expect scenarios.becomes_true(1m, () => manager().get("/healthz").end is :status(200))
+    camp.nights = read_nights()
+    expect camp.nights == expected
+    camp.settle()
+    camp.check_state()
   })
 }
 
