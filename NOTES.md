@@ -44,6 +44,7 @@
 - Only an employer changes its workers' schedules. The manager can't.
 - Changes take turns, and a search for temporary rooms reads every room. With 20,000 workers and no spare room, that takes 2 to 12 s, and a change that has waited 30 s gets a 503.
 - A change that gets no answer, or a 5xx, may still be saved, but never in part.
+- An upgrade puts right a camp that an older version left with workers out of rooms that they fit, before the new version answers. Displaced workers go back and waiting ones get rooms, in the usual order, and past and closed nights stay.
 - A camp that already has room names that look alike, or a blank one, keeps those rooms.
 - A new room is lent at once to anyone who's waiting, and is then in use. A withdrawn room's name is free again.
 - Nothing is ever renamed, and employers and workers are never deleted. A worker who leaves is given an empty schedule.

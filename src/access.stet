@@ -228,3 +228,11 @@ pub fn take_turn(edit tx: Tx) -> Turn {
 pub fn bookings_for_planner(_: Turn) -> sql.Writable<Bookings, sql.Everyone> {
   Bookings.whole().shared()
 }
+
+// ## Upgrades
+
+pub type PendingRepairs {}
+
+PendingRepairs is tables.Shared { name = "pending_repair" }
+
+pub fn pending_repairs() -> sql.Writable<PendingRepairs, sql.Everyone> { PendingRepairs.rows() }

@@ -403,5 +403,11 @@ pub Migrations is db.Schema {
           where room_id is distinct from regular_room_id
         """,
     ),
+    // The first version could leave workers out of rooms that they fit. While this has a row, the
+    // server puts every room right before it answers.
+    db.step(
+      "ask_for_repair",
+      "create table pending_repair (id bigserial primary key); insert into pending_repair default values",
+    ),
   ]
 }

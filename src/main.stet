@@ -10,6 +10,7 @@ import server/db { Db }
 import server/http
 import ./access { Role }
 import ./database
+import ./planner
 import ./rooms
 import ./employers
 import ./workers
@@ -49,6 +50,7 @@ pub fn main() {
 
   var opened = db.open_from_settings(db.all_read_committed())
   opened.migrate<database.Migrations>()
+  with Db = opened { db.transaction(tx => planner.repair_after_upgrade(edit tx)) }
 
   cores.each(config.core_count(port), _ => {
     with Db = opened {

@@ -59,10 +59,22 @@ pub fn rehouse(edit tx: Tx, turn: Turn, worker: Subject) {
   settle(edit tx, turn, freed, worker, nights, has_new_hours: false)
 }
 
-// Hands out any space that a change to this room's cleaning has made.
-pub fn fill_room(edit tx: Tx, turn: Turn, room_id: RoomId) {
-  vacated = bring_back_regulars(edit tx, turn, [room_id])
+// Hands out any space that these rooms have, as a change of cleaning may make.
+pub fn fill_rooms(edit tx: Tx, turn: Turn, room_ids: [RoomId]) {
+  vacated = bring_back_regulars(edit tx, turn, room_ids)
   offer_to_waiting(edit tx, turn, vacated)
+}
+
+// Fills every room, if a migration has asked for that and no copy of the server has done it yet.
+// One that starts meanwhile waits for the row that this deletes.
+pub fn repair_after_upgrade(edit tx: Tx) {
+  if tx.execute_and_count("delete from {access.pending_repairs()}") == 0 { return }
+
+  // In a large camp, this may compute for longer between statements than a request ever does.
+  tx.execute("set local idle_in_transaction_session_timeout = '5min'")
+  turn = access.take_turn(edit tx)
+  room_ids = tx.all<RoomId>("select id from {access.rooms()}")
+  fill_rooms(edit tx, turn, room_ids)
 }
 
 // Hands out the rooms in which nights were `freed`, and books the worker's new `nights`.

@@ -612,6 +612,27 @@ test "a camp where everyone fits is put right by an upgrade" {
   })
 }
 
+test "copies that start together and fail put a camp right all at once, or leave it for the next" {
+  set_time_limit(5m)
+  with_server(() => {
+    scenes.run_transaction(stuck_camp + ["insert into pending_repair default values"])
+    before = stored_rows()
+    are_done = simulate(() => tasks.map_index(2, _ => {
+      with db.Pool = db.new_pool(), db.Db = test_db.of_scene() {
+        db.transaction(tx => repair_after_upgrade(edit tx)) catch _ { return false }
+      }
+
+      true
+    }))
+
+    scenes.let_writes_end()
+    if are_done.has(true) or stored_rows() != before { expect all_charts() == " ..A ...BB ....A" }
+    let_pass(1m)
+    expect all_charts() == " ..A ...BB ....A"
+    expect test_db.rows("select * from pending_repair").is_empty()
+  })
+}
+
 // ## Failures
 
 // Each of these changes moves other workers too. The charts are Ann's, Bo's, Cy's and Di's after

@@ -90,7 +90,7 @@ fn change_cleaning(manager: Manager, edit tx: Tx, id: Int, new: NewCleaning) -> 
     )
   }
 
-  planner.fill_room(edit tx, turn, id)
+  planner.fill_rooms(edit tx, turn, [id])
   room
 }
 
