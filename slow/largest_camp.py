@@ -108,7 +108,9 @@ def check_spare():
     call(MANAGER, "DELETE", "/rooms/20000")
     rooms = camp.rotate(20000, 0, 1, 0)
     assert len(rooms) == 548 and None not in rooms
-    assert len(camp.rotate(20000, 0, 1, 0, check_in_hour=12, check_out_hour=17)) == 600
+
+    # A later check-out also costs the last of each 7 nights that the regular room is free.
+    assert len(camp.rotate(20000, 0, 1, 0, check_in_hour=12, check_out_hour=17)) == 548 + 26
 
 
 def check_full():

@@ -356,8 +356,7 @@ fn load_blockers(edit tx: Tx, turn: Turn, freed: [RoomId]) -> List<Displaced> {
   (bookings, displaced) = (access.bookings_for_planner(turn), open_collisions(turn))
 
   // Postgres misjudges this statement. Left alone, it spends a second compiling it, and then joins
-  // whole tables. Each `count` and the `offset` make it look up each booking's neighbors
-  // instead.
+  // whole tables. Each `count` and the `offset` make it look up each booking's neighbors instead.
   tx.execute("set local jit = off")
   tx.all<Displaced>("""
     with recursive hopeful as not materialized (
