@@ -1,4 +1,5 @@
 # Reviews
+The three bugs below are fixed, and so are the owner's questions 2 and 3. The owner settled the other questions as they stand. NOTES.md has today's rules.
 
 ## 7 January 2027, at c90d14c
 One bug was found, and it needs a camp near the largest allowed.
