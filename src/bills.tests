@@ -2,7 +2,7 @@ import keys
 import server/scenarios { TestClient }
 import ./scenes {
   let_pass, manager, new_employer, new_regular, new_room, new_worker, put_schedule, stretch,
-  with_server,
+  wait_for_date, wait_for_end_of_march, wait_for_time, with_server,
 }
 
 with scenarios
@@ -20,7 +20,7 @@ test "an employer pays for its workers' regular and temporary rooms, but not for
     _ = put_schedule(bolt, new_regular(bolt, "Bo", room, []), [stretch(3, 6)])
     _ = put_schedule(bolt, new_regular(bolt, "Cy", room, []), [stretch(1, 4)])
     _ = put_schedule(bolt, new_worker(bolt, "Unassigned"), [stretch(1, 4)])
-    let_pass(24h * 10)
+    wait_for_time(11, "02:00")
 
     // Bo has BBAA, and Cy has B???.
     bill = bolt.get("/employers/2/bills/2027-03")
@@ -39,13 +39,13 @@ test "a night is billed once it's over, and a later change can't take it back" {
   with_server(() => {
     acme = new_employer("Acme")
     ann = new_regular(acme, "Ann", new_room("A"), [stretch(1, 9)])
-    let_pass(27h + 55m)
+    wait_for_time(2, "05:55")
     expect billed_nights(1) == 0
-    let_pass(10m)
+    wait_for_time(2, "06:05")
     expect billed_nights(1) == 1
 
     _ = put_schedule(acme, ann, [])
-    let_pass(24h * 10)
+    wait_for_time(12, "06:05")
     expect billed_nights(1) == 1
   })
 }
@@ -54,7 +54,7 @@ test "a stretch across the end of a month is split between two bills" {
   with_server(() => {
     acme = new_employer("Acme")
     _ = new_regular(acme, "Ann", new_room("A"), [stretch(30, 34)])
-    let_pass(24h * 40)
+    wait_for_date("2027-04-10", "03:00")
     expect (billed_nights(1), billed_nights(1, "2027-04"), billed_nights(1, "2027-05")) == (2, 3, 0)
     expect acme.get("/employers/1/bills/2027-03").json_at("is_final") == "true"
     expect acme.get("/employers/1/bills/2027-04").json_at("is_final") == "false"
@@ -73,7 +73,7 @@ test "each employer is billed at its own rate, even in a room that it shares" {
       _ = new_regular(employer, "Ann", room, [stretch(1 + 4 * i, 3 + 4 * i)])
     }
 
-    let_pass(24h * 12)
+    wait_for_time(13, "02:00")
     for i, total in ["299.97", "30000.00", "0.00"] {
       path = "/employers/{i + 1}/bills/2027-03"
       bill = employers[i].get(path)
@@ -93,7 +93,7 @@ test "a night is billed in the month and the year of its evening" {
       stretch(31, 31),
       stretch(366, 368),
     ])
-    let_pass(24h * 400)
+    wait_for_date("2028-04-04", "03:00")
     months = ["2027-02", "2027-03", "2027-04", "2028-02", "2028-03"]
     expect months.map(month => billed_nights(1, month)) == [0, 1, 0, 1, 2]
   })
@@ -105,11 +105,11 @@ test "a line lists each rate that its nights cost, lowest first" {
   with_server(() => {
     _ = new_regular(new_employer("Acme", "185.00"), "Ann", new_room("A"), [stretch(1, 3)])
     for (day, rate) in [(2, "1850"), (3, "185")] {
-      scenes.wait_for_time(day, "09:00")
+      wait_for_time(day, "09:00")
       expect scenes.set_rate(1, rate).status() == 200
     }
 
-    let_pass(24h * 30)
+    wait_for_end_of_march()
     expect manager().get("/employers/1/bills/2027-03").json_at("lines")
       == `[{"worker_id":1,"worker":"Ann","nights":3,"amount":2220.00,"rates":[`
         + `{"nightly_rate":185.00,"nights":2,"amount":370.00},`
@@ -122,12 +122,11 @@ test "a line has the rate of a late arrival on the month's last night, though th
     acme = new_employer("Acme", "185.00")
     ann = new_regular(acme, "Ann", new_room("A"), [])
 
-    // It's 19:00 on the 31st, since the clocks have gone forward.
-    let_pass(24h * 30 + 16h)
+    wait_for_time(31, "19:00")
     expect scenes.set_rate(1, "200").status() == 200
     _ = put_schedule(acme, ann, [], [31])
 
-    let_pass(36h)
+    wait_for_end_of_march()
     bill = acme.get("/employers/1/bills/2027-03")
     expect bill.json_at("employer.nightly_rate") == "185.00"
     expect bill.json_at("lines.0.rates") == `[{"nightly_rate":200.00,"nights":1,"amount":200.00}]`

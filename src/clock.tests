@@ -35,8 +35,15 @@ fn lead(check_in: CheckInHour) -> Duration { 1h * max(18 - check_in, 0) }
 fn Boundary.day(self) -> Int { time.days_between(march(0), @date()) }
 
 fn wait_until(utc: Str, plus: Duration) {
-  moment = time.parse(utc) else panic("that's a time")
-  let_pass(moment + plus - Moment.from_ms(scenarios.checkpoint().at))
+  scenes.wait_for_moment((time.parse(utc) else panic("that's a time")) + plus)
+}
+
+test "the scenes' helpers know the camp's clock all year" {
+  boundary = each(Boundary.all)
+  next_day = march(boundary.day() + 1)
+  expect scenes.camp_moment(boundary.date(), "18:00") == time.parse(boundary.evening)
+  expect scenes.camp_moment(next_day, "00:00") == time.parse(boundary.midnight)
+  expect scenes.camp_moment(next_day, "06:00") == time.parse(boundary.morning)
 }
 
 fn count_nights(employer: TestClient, worker: Int) -> Int {

@@ -54,7 +54,7 @@ test "two crews on 14 on and 14 off share a room that's cleaned in hours, but no
     expect refused.status() == 409 and refused.contains("incompatible")
     expect assign(bo, a).int_at("collisions.size") == 0
 
-    scenes.let_pass(24h * 32)
+    scenes.wait_for_end_of_march()
     bill = acme.get("/employers/1/bills/2027-03")
     expect (bill.int_at("lines.0.nights"), bill.int_at("lines.1.nights")) == (17, 14)
     expect bill.json_at("total") == "5735.00"

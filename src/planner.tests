@@ -396,7 +396,7 @@ test "a late arrival's night closes as soon as it has a room" {
 
 // The nights of each line of Acme's bill, with its worker, and the bill's total.
 fn march_bill() -> (List<(Text, Int)>, Text) {
-  let_pass(24h * 32)
+  scenes.wait_for_end_of_march()
   bill = manager().get("/employers/1/bills/2027-03")
   lines = List.filled_by(bill.int_at("lines.size"), i => {
     (bill.text_at("lines.{i}.worker"), bill.int_at("lines.{i}.nights"))

@@ -6,7 +6,7 @@ import ./database
 import ./main
 import ./scenes {
   chart, let_pass, manager, new_employer, new_regular, new_same_day_room, put_schedule, set_rate,
-  stretch, wait_for_time, with_server,
+  stretch, wait_for_date, wait_for_end_of_march, wait_for_time, with_server,
 }
 
 with scenarios
@@ -46,7 +46,7 @@ test "a new rate shows at once, and is charged for the nights that are booked ah
     }
 
     expect bill().json_at("employer") == changed.body
-    let_pass(24h * 32)
+    wait_for_end_of_march()
     march = acme.get("/employers/1/bills/2027-03")
     expect march.json_at("employer") == changed.body
     expect march.json_at("lines")
@@ -61,7 +61,7 @@ test "a rate can be changed again and again, even to what it is" {
     acme = new_employer("Acme", "185.00")
     for rate in ["200", "150.25", "150.25"] { expect set_rate(1, rate).status() == 200 }
     _ = new_regular(acme, "Ann", new_same_day_room("A"), [stretch(30, 32)])
-    let_pass(24h * 62)
+    wait_for_date("2027-05-02", "03:00")
     expect (total(), total(1, "2027-04")) == ("300.50", "150.25")
   })
 }
@@ -79,7 +79,7 @@ test "a change of rate moves nobody, and changes no schedule and no other employ
     expect paths.map(path => manager().get(path).body) == before
     expect acme_rate() == "185.00"
 
-    let_pass(24h * 32)
+    wait_for_end_of_march()
     expect (total(1), total(2)) == ("370.00", "320.00")
   })
 }
@@ -92,7 +92,7 @@ test "a night with no room isn't billed at a new rate either" {
     expect chart(bo) == ".?A"
     expect set_rate(1, "200").status() == 200
 
-    let_pass(24h * 32)
+    wait_for_end_of_march()
     expect (bill().int_at("lines.0.nights"), bill().int_at("lines.1.nights")) == (1, 1)
     expect amounts() == ["200.00", "200.00"] and total() == "400.00"
   })
@@ -130,7 +130,7 @@ test "a camp from before rates could change opens, and a new rate outlasts a res
     expect set_rate(1, "190").status() == 200
     let_pass(1m)
     expect acme_rate() == "190.00"
-    let_pass(24h * 32)
+    wait_for_end_of_march()
     expect total() == "380.00"
   })
 }
@@ -140,7 +140,7 @@ test "a camp from before rates could change opens, and a new rate outlasts a res
 test "a final bill reads the same after a change of rate" {
   with_server(() => {
     _ = acme_with_ann(30, 34)
-    let_pass(24h * 32)
+    wait_for_date("2027-04-02", "03:00")
     march = bill()
     expect (march.json_at("is_final"), march.json_at("total")) == ("true", "370.00")
 
@@ -210,7 +210,7 @@ test "a night costs the rate of the moment when it closed, even before 18:00" {
     wait_for_time(1, "17:30")
     expect put_schedule(acme, cy, []).status() == 200
 
-    let_pass(24h * 32)
+    wait_for_end_of_march()
     expect amounts() == ["395.00", "210.00", "200.00"] and total() == "805.00"
     expect bill().json_at("lines.0.rates")
       == `[{"nightly_rate":185.00,"nights":1,"amount":185.00},`

@@ -4,6 +4,7 @@ import json { Json }
 import keys { FakeKeys }
 import sql
 import time { Date }
+import zone
 import server/db { Schema }
 import server/scenarios { Reply, TestClient, as_user }
 import server/test_db
@@ -98,11 +99,30 @@ pub fn let_pass(duration: Duration) {
   scenarios.start([])
 }
 
-// Waits for this time at the camp, on a day before its clocks go forward on 14 March.
-pub fn wait_for_time(day: Int, time_of_day: Str) {
-  moment = time.parse("{march(day)}T{time_of_day}:00-07:00") else panic("that's a time")
+pub fn wait_for_moment(moment: Moment) {
   let_pass(moment - Moment.from_ms(scenarios.checkpoint().at))
 }
+
+// When the camp's clock shows this time, such as "18:00". In 2027, it goes forward on 14 March and
+// back on 7 November.
+pub fn camp_moment(day: Date, time_of_day: Str) -> Moment {
+  alberta = zone.parse_posix("MST7MDT,M3.2.0,M11.1.0".bytes) else panic("that's a zone")
+  shown = zone.LocalTime.read("{day}T{time_of_day}:00") else panic("that's a time")
+  :unique(moment) = alberta.to_moment(shown) else panic("the clocks change just then")
+  moment
+}
+
+// Days are counted as for `march`.
+pub fn wait_for_time(day: Int, time_of_day: Str) {
+  wait_for_moment(camp_moment(march(day), time_of_day))
+}
+
+pub fn wait_for_date(day: Str, time_of_day: Str) {
+  wait_for_moment(camp_moment(date(day), time_of_day))
+}
+
+// The month's last night is then over, so its bills are final.
+pub fn wait_for_end_of_march() { wait_for_date("2027-04-01", "06:00") }
 
 // A write whose client was cut off still runs, for up to the 30 s that a request may take.
 pub fn let_writes_end() { scenarios.wait(1m) }

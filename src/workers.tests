@@ -83,11 +83,11 @@ test "a night with no room can be changed until midnight at the camp, and never 
   with_server(() => {
     acme = new_employer("Acme")
     ann = new_worker(acme, "Ann")
-    let_pass(21h + 55m)
+    scenes.wait_for_time(1, "23:55")
     _ = put_schedule(acme, ann, [stretch(-5, 3)])
     expect booked_days() == [1, 2, 3]
 
-    let_pass(10m)
+    scenes.wait_for_time(2, "00:05")
     _ = put_schedule(acme, ann, [])
     expect booked_days() == [1]
   })
