@@ -1,16 +1,12 @@
 import keys
 import server/scenarios { TestClient }
 import ./scenes {
-  let_pass, manager, new_employer, new_regular, new_room, new_worker, put_schedule, stretch,
-  wait_for_date, wait_for_end_of_march, wait_for_time, with_server,
+  let_pass, manager, new_employer, new_regular, new_room, new_worker, put_schedule, read_bill,
+  stretch, wait_for_date, wait_for_end_of_march, wait_for_time, with_server,
 }
 
 with scenarios
 with Keys, keys.KeyChecks = scenes.server_keys()
-
-fn billed_nights(employer: Int, month: Str = "2027-03") -> Int {
-  manager().get("/employers/{employer}/bills/{month}").int_at("nights")
-}
 
 test "an employer pays for its workers' regular and temporary rooms, but not for a night with none" {
   with_server(() => {
@@ -30,7 +26,7 @@ test "an employer pays for its workers' regular and temporary rooms, but not for
         + `{"worker_id":3,"worker":"Cy","nights":1,"amount":150.50,`
         + `"rates":[{"nightly_rate":150.50,"nights":1,"amount":150.50}]}]`
     expect bill.json_at("total") == "752.50"
-    expect (billed_nights(1), billed_nights(2)) == (3, 5)
+    expect (read_bill(1).nights, read_bill(2).nights) == (3, 5)
     expect acme.get("/employers/2/bills/2027-03").status() == 404
   })
 }
@@ -40,13 +36,13 @@ test "a night is billed once it's over, and a later change can't take it back" {
     acme = new_employer("Acme")
     ann = new_regular(acme, "Ann", new_room("A"), [stretch(1, 9)])
     wait_for_time(2, "05:55")
-    expect billed_nights(1) == 0
+    expect read_bill().nights == 0
     wait_for_time(2, "06:05")
-    expect billed_nights(1) == 1
+    expect read_bill().nights == 1
 
     _ = put_schedule(acme, ann, [])
     wait_for_time(12, "06:05")
-    expect billed_nights(1) == 1
+    expect read_bill().nights == 1
   })
 }
 
@@ -55,7 +51,7 @@ test "a stretch across the end of a month is split between two bills" {
     acme = new_employer("Acme")
     _ = new_regular(acme, "Ann", new_room("A"), [stretch(30, 34)])
     wait_for_date("2027-04-10", "03:00")
-    expect (billed_nights(1), billed_nights(1, "2027-04"), billed_nights(1, "2027-05")) == (2, 3, 0)
+    expect ["2027-03", "2027-04", "2027-05"].map(month => read_bill(1, month).nights) == [2, 3, 0]
     expect acme.get("/employers/1/bills/2027-03").json_at("is_final") == "true"
     expect acme.get("/employers/1/bills/2027-04").json_at("is_final") == "false"
   })
@@ -95,7 +91,7 @@ test "a night is billed in the month and the year of its evening" {
     ])
     wait_for_date("2028-04-04", "03:00")
     months = ["2027-02", "2027-03", "2027-04", "2028-02", "2028-03"]
-    expect months.map(month => billed_nights(1, month)) == [0, 1, 0, 1, 2]
+    expect months.map(month => read_bill(1, month).nights) == [0, 1, 0, 1, 2]
   })
 }
 
@@ -110,7 +106,7 @@ test "a line lists each rate that its nights cost, lowest first" {
     }
 
     wait_for_end_of_march()
-    expect manager().get("/employers/1/bills/2027-03").json_at("lines")
+    expect read_bill().reply.json_at("lines")
       == `[{"worker_id":1,"worker":"Ann","nights":3,"amount":2220.00,"rates":[`
         + `{"nightly_rate":185.00,"nights":2,"amount":370.00},`
         + `{"nightly_rate":1850.00,"nights":1,"amount":1850.00}]}]`

@@ -9,7 +9,7 @@ import ./access
 import ./schedule { CheckInHour }
 import ./scenes {
   is_refused_by, let_pass, manager, march, new_employer, new_regular, new_room, new_worker,
-  put_schedule, run_sql, with_server,
+  put_schedule, read_bill, run_sql, with_server,
 }
 
 with scenarios
@@ -144,11 +144,6 @@ test "a longer cleaning that's still waiting for its turn when tonight closes is
   })
 }
 
-fn billed_total(boundary: Boundary) -> Text {
-  wait_until(boundary.morning, 30s)
-  manager().get("/employers/1/bills/{boundary.date().year_month()}").json_at("total")
-}
-
 test "a night's rate can be changed until the same moment" {
   boundary = each(Boundary.all)
   check_in: CheckInHour = each(12, 18)
@@ -163,7 +158,9 @@ test "a night's rate can be changed until the same moment" {
     wait_until(boundary.evening, 30s - lead(check_in))
     expect scenes.set_rate(1, "20").status() == 200
     _ = put_schedule(acme, new_regular(acme, "Bo", b, []), night, [], check_in)
-    expect billed_total(boundary) == "21.00"
+
+    wait_until(boundary.morning, 30s)
+    expect read_bill(1, "{boundary.date().year_month()}").total == "21.00"
   })
 }
 
@@ -181,7 +178,8 @@ test "a change of rate that's still waiting for its turn at 18:00 isn't charged 
       },
     )
 
-    expect billed_total(Boundary.winter) == "185.00"
+    wait_until(Boundary.winter.morning, 30s)
+    expect read_bill().total == "185.00"
   })
 }
 

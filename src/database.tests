@@ -212,7 +212,7 @@ test "the database keeps the rate of the nights that have begun, whoever changes
 
     // Ann had two nights at the old rate, and two at the new one.
     let_pass(72h)
-    expect scenes.manager().get("/employers/1/bills/2027-03").json_at("total") == "305.00"
+    expect scenes.read_bill().total == "305.00"
   })
 }
 
@@ -230,8 +230,7 @@ test "the database gives a night that gets its room after 18:00 the rate of that
     }
 
     let_pass(24h)
-    bill = scenes.manager().get("/employers/1/bills/2027-03")
-    expect (bill.json_at("lines.0.amount"), bill.json_at("lines.1.amount")) == ("622.00", "1.00")
+    expect scenes.read_bill().amounts() == ["622.00", "1.00"]
   })
 }
 

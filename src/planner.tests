@@ -6,7 +6,7 @@ import ./database
 import ./main
 import ./scenes {
   assign, chart, kept_by, let_pass, manager, new_employer, new_regular, new_room, new_same_day_room,
-  put_schedule, rotation, stretch, wait_for_time, with_server,
+  put_schedule, read_bill, rotation, stretch, wait_for_time, with_server,
 }
 
 with scenarios
@@ -283,13 +283,6 @@ test "when several schedules change at once, each room goes to one worker" {
 
 // ## Closed nights
 
-// The nights and the total of Acme's bill, once the first night is over.
-fn first_bill() -> (Int, Text) {
-  wait_for_time(2, "06:00")
-  bill = manager().get("/employers/1/bills/2027-03")
-  (bill.int_at("nights"), bill.json_at("total"))
-}
-
 test "tonight can be dropped for nothing until 18:00" {
   with_server(() => {
     acme = new_employer("Acme", "185.00")
@@ -297,7 +290,9 @@ test "tonight can be dropped for nothing until 18:00" {
     wait_for_time(1, "17:59")
     expect put_schedule(acme, ann, []).status() == 200
     expect chart(ann) == ""
-    expect first_bill() == (0, "0.00")
+
+    wait_for_time(2, "06:00")
+    expect (read_bill().nights, read_bill().total) == (0, "0.00")
   })
 }
 
@@ -316,7 +311,9 @@ test "from 18:00, tonight is kept and billed once, however often it's dropped" {
     wait_for_time(1, "20:00")
     expect put_schedule(acme, ann, []).status() == 200
     expect chart(ann) == "A"
-    expect first_bill() == (1, "185.00")
+
+    wait_for_time(2, "06:00")
+    expect (read_bill().nights, read_bill().total) == (1, "185.00")
   })
 }
 
@@ -332,7 +329,9 @@ test "a closed night keeps its room and its cleaning gap, but a night with no ro
     expect (chart(ann), chart(bo)) == ("A", "??A")
     expect put_schedule(acme, bo, []).status() == 200
     expect (chart(ann), chart(bo)) == ("A", "")
-    expect first_bill() == (1, "185.00")
+
+    wait_for_time(2, "06:00")
+    expect (read_bill().nights, read_bill().total) == (1, "185.00")
   })
 }
 
@@ -390,19 +389,10 @@ test "a late arrival's night closes as soon as it has a room" {
     wait_for_time(1, "22:00")
     for worker in [ann, bo] { expect put_schedule(acme, worker, []).status() == 200 }
     expect (chart(ann), chart(bo)) == ("A", "B")
-    expect first_bill() == (2, "370.00")
-  })
-}
 
-// The nights of each line of Acme's bill, with its worker, and the bill's total.
-fn march_bill() -> (List<(Text, Int)>, Text) {
-  scenes.wait_for_end_of_march()
-  bill = manager().get("/employers/1/bills/2027-03")
-  lines = List.filled_by(bill.int_at("lines.size"), i => {
-    (bill.text_at("lines.{i}.worker"), bill.int_at("lines.{i}.nights"))
+    wait_for_time(2, "06:00")
+    expect (read_bill().nights, read_bill().total) == (2, "370.00")
   })
-
-  (lines, bill.json_at("total"))
 }
 
 test "a night closes at its own check-in hour, or at 18:00 if that's earlier" {
@@ -423,7 +413,12 @@ test "a night closes at its own check-in hour, or at 18:00 if that's earlier" {
     expect cleanings.int_at("items.0.leaving_worker_id") == if is_closed { ann } else { bo }
     expect (cleanings.text_at("items.0.room"), cleanings.int_at("items.0.check_out_hour"))
       == ("A", 8)
-    expect march_bill() == ([(if is_closed { "Ann" } else { "Bo" }, 1)], "185.00")
+
+    scenes.wait_for_end_of_march()
+    bill = read_bill()
+    expect bill.lines.map(line => (line.worker, line.nights))
+      == [(if is_closed { "Ann" } else { "Bo" }, 1)]
+    expect bill.total == "185.00"
   })
 }
 

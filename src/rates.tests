@@ -5,8 +5,8 @@ import server/test_db
 import ./database
 import ./main
 import ./scenes {
-  chart, let_pass, manager, new_employer, new_regular, new_same_day_room, put_schedule, set_rate,
-  stretch, wait_for_date, wait_for_end_of_march, wait_for_time, with_server,
+  chart, let_pass, manager, new_employer, new_regular, new_same_day_room, put_schedule, read_bill,
+  set_rate, stretch, wait_for_date, wait_for_end_of_march, wait_for_time, with_server,
 }
 
 with scenarios
@@ -17,20 +17,6 @@ fn acme_with_ann(first: Int, last: Int) -> TestClient {
   acme = new_employer("Acme", "185.00")
   _ = new_regular(acme, "Ann", new_same_day_room("A"), [stretch(first, last)])
   acme
-}
-
-fn bill(employer: Int = 1, month: Str = "2027-03") -> scenarios.Reply {
-  manager().get("/employers/{employer}/bills/{month}")
-}
-
-fn total(employer: Int = 1, month: Str = "2027-03") -> Text {
-  bill(employer, month).json_at("total")
-}
-
-// In the order of the bill's lines.
-fn amounts() -> List<Text> {
-  march = bill()
-  List.filled_by(march.int_at("lines.size"), i => march.json_at("lines.{i}.amount"))
 }
 
 fn acme_rate() -> Text { manager().get("/employers").json_at("items.0.nightly_rate") }
@@ -45,7 +31,7 @@ test "a new rate shows at once, and is charged for the nights that are booked ah
       expect client.get("/employers").json_at("items") == "[{changed.body}]"
     }
 
-    expect bill().json_at("employer") == changed.body
+    expect read_bill().reply.json_at("employer") == changed.body
     wait_for_end_of_march()
     march = acme.get("/employers/1/bills/2027-03")
     expect march.json_at("employer") == changed.body
@@ -62,7 +48,7 @@ test "a rate can be changed again and again, even to what it is" {
     for rate in ["200", "150.25", "150.25"] { expect set_rate(1, rate).status() == 200 }
     _ = new_regular(acme, "Ann", new_same_day_room("A"), [stretch(30, 32)])
     wait_for_date("2027-05-02", "03:00")
-    expect (total(), total(1, "2027-04")) == ("300.50", "150.25")
+    expect (read_bill().total, read_bill(1, "2027-04").total) == ("300.50", "150.25")
   })
 }
 
@@ -80,7 +66,7 @@ test "a change of rate moves nobody, and changes no schedule and no other employ
     expect acme_rate() == "185.00"
 
     wait_for_end_of_march()
-    expect (total(1), total(2)) == ("370.00", "320.00")
+    expect (read_bill(1).total, read_bill(2).total) == ("370.00", "320.00")
   })
 }
 
@@ -93,8 +79,8 @@ test "a night with no room isn't billed at a new rate either" {
     expect set_rate(1, "200").status() == 200
 
     wait_for_end_of_march()
-    expect (bill().int_at("lines.0.nights"), bill().int_at("lines.1.nights")) == (1, 1)
-    expect amounts() == ["200.00", "200.00"] and total() == "400.00"
+    expect read_bill().lines.map(line => line.nights) == [1, 1]
+    expect read_bill().amounts() == ["200.00", "200.00"] and read_bill().total == "400.00"
   })
 }
 
@@ -131,7 +117,7 @@ test "a camp from before rates could change opens, and a new rate outlasts a res
     let_pass(1m)
     expect acme_rate() == "190.00"
     wait_for_end_of_march()
-    expect total() == "380.00"
+    expect read_bill().total == "380.00"
   })
 }
 
@@ -141,18 +127,18 @@ test "a final bill reads the same after a change of rate" {
   with_server(() => {
     _ = acme_with_ann(30, 34)
     wait_for_date("2027-04-02", "03:00")
-    march = bill()
+    march = read_bill().reply
     expect (march.json_at("is_final"), march.json_at("total")) == ("true", "370.00")
 
     for rate in ["200", "0"] {
       expect set_rate(1, rate).status() == 200
-      expect bill().body == march.body
+      expect read_bill().reply.body == march.body
       let_pass(24h)
     }
 
     // April's three nights each had another rate, and its bill shows the latest.
-    expect total(1, "2027-04") == "385.00"
-    expect bill(1, "2027-04").json_at("employer.nightly_rate") == "0.00"
+    expect read_bill(1, "2027-04").total == "385.00"
+    expect read_bill(1, "2027-04").reply.json_at("employer.nightly_rate") == "0.00"
   })
 }
 
@@ -162,7 +148,7 @@ test "last night keeps its rate, even before it's billed at 06:00" {
     wait_for_time(2, "02:00")
     expect set_rate(1, "200").status() == 200
     let_pass(48h)
-    expect total() == "385.00"
+    expect read_bill().total == "385.00"
   })
 }
 
@@ -186,9 +172,9 @@ test "after 18:00, a new rate is charged tonight just for those who get a room a
     }
 
     let_pass(24h)
-    expect amounts() == ["185.00", "200.00", "300.00"]
+    expect read_bill().amounts() == ["185.00", "200.00", "300.00"]
     let_pass(24h)
-    expect amounts() == ["585.00", "600.00", "700.00"]
+    expect read_bill().amounts() == ["585.00", "600.00", "700.00"]
   })
 }
 
@@ -211,8 +197,8 @@ test "a night costs the rate of the moment when it closed, even before 18:00" {
     expect put_schedule(acme, cy, []).status() == 200
 
     wait_for_end_of_march()
-    expect amounts() == ["395.00", "210.00", "200.00"] and total() == "805.00"
-    expect bill().json_at("lines.0.rates")
+    expect read_bill().amounts() == ["395.00", "210.00", "200.00"] and read_bill().total == "805.00"
+    expect read_bill().reply.json_at("lines.0.rates")
       == `[{"nightly_rate":185.00,"nights":1,"amount":185.00},`
         + `{"nightly_rate":210.00,"nights":1,"amount":210.00}]`
   })
@@ -227,7 +213,7 @@ test "a night that's given a check-in hour that has passed costs the rate of tha
     expect set_rate(1, "210").status() == 200
 
     let_pass(24h)
-    expect total() == "200.00"
+    expect read_bill().total == "200.00"
   })
 }
 
@@ -248,7 +234,7 @@ test "a night from before nights closed at check-in keeps the price that it had 
     wait_for_time(2, "19:00")
     expect set_rate(1, "400").status() == 200
     let_pass(24h)
-    expect total() == "500.00"
+    expect read_bill().total == "500.00"
   })
 }
 
@@ -264,6 +250,8 @@ test "changes of rate that race and fail leave one of their rates, and a closed 
     rate = acme_rate()
     if replies.any(reply => reply.end is :status(200)) { expect wanted.has(rate) }
     let_pass(48h)
-    expect [("185.00", "370.00"), ("200.00", "385.00"), ("300.00", "485.00")].has((rate, total()))
+    expect [("185.00", "370.00"), ("200.00", "385.00"), ("300.00", "485.00")].has(
+      (rate, read_bill().total)
+    )
   })
 }

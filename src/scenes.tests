@@ -177,6 +177,24 @@ pub fn chart(worker: Int) -> Text {
   line
 }
 
+// Amounts are as they're written in the reply.
+pub data BillLine { worker: Text, nights: Int, amount: Text }
+pub data SeenBill { nights: Int, total: Text, lines: List<BillLine>, reply: Reply }
+
+pub fn SeenBill.amounts(self) -> List<Text> { @lines.map(line => line.amount) }
+
+// Reads an employer's bill, as the manager.
+pub fn read_bill(employer: Int = 1, month: Str = "2027-03") -> SeenBill {
+  reply = manager().get("/employers/{employer}/bills/{month}")
+  lines = List.filled_by(reply.int_at("lines.size"), i => BillLine {
+    worker: reply.text_at("lines.{i}.worker"),
+    nights: reply.int_at("lines.{i}.nights"),
+    amount: reply.json_at("lines.{i}.amount"),
+  })
+
+  SeenBill { nights: reply.int_at("nights"), total: reply.json_at("total"), lines, reply }
+}
+
 // The ids on the first page of one of the manager's lists.
 pub fn listed_ids(path: Str) -> List<Int> {
   listed = manager().get(path)
