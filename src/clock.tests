@@ -102,22 +102,28 @@ fn hold_turn_until(moment: Moment) {
   }
 }
 
+// Sends a change 3 s before a night of 2 March with this check-in hour closes, and keeps it waiting
+// for its turn until 2 s after that. The change has to succeed.
+fn send_across_closing(check_in: CheckInHour, send: concurrent fn() -> scenarios.Reply) {
+  wait_until(Boundary.winter.evening, -5s - lead(check_in))
+  scenarios.set_peer("sql", :slow(100ms))
+  until = Moment.from_ms(scenarios.checkpoint().at) + 7s
+  _ = tasks.all(
+    () => hold_turn_until(until),
+    () => {
+      _ = tasks.sleep(2s)
+      expect send().status() == 200
+    },
+  )
+}
+
 test "a change that's still waiting for its turn when tonight closes can't drop it" {
   check_in: CheckInHour = each(12, 18)
   with_server(() => {
     acme = new_employer("Acme")
     ann = new_regular(acme, "Ann", new_room("A"), [])
     _ = put_schedule(acme, ann, [scenes.stretch(2, 3)], [], check_in)
-    wait_until(Boundary.winter.evening, -5s - lead(check_in))
-    scenarios.set_peer("sql", :slow(100ms))
-    until = Moment.from_ms(scenarios.checkpoint().at) + 7s
-    _ = tasks.all(
-      () => hold_turn_until(until),
-      () => {
-        _ = tasks.sleep(2s)
-        expect put_schedule(acme, ann, []).status() == 200
-      },
-    )
+    send_across_closing(check_in, () => put_schedule(acme, ann, []))
 
     expect scenes.chart(ann) == ".A"
   })
@@ -131,16 +137,7 @@ test "a longer cleaning that's still waiting for its turn when tonight closes is
       _ = put_schedule(acme, new_regular(acme, "Worker", room, []), [], [day], check_in)
     }
 
-    wait_until(Boundary.winter.evening, -5s - lead(check_in))
-    scenarios.set_peer("sql", :slow(100ms))
-    until = Moment.from_ms(scenarios.checkpoint().at) + 7s
-    _ = tasks.all(
-      () => hold_turn_until(until),
-      () => {
-        _ = tasks.sleep(2s)
-        expect scenes.set_cleaning(room, 1, "nights").status() == 200
-      },
-    )
+    send_across_closing(check_in, () => scenes.set_cleaning(room, 1, "nights"))
   })
 }
 
@@ -164,19 +161,10 @@ test "a night's rate can be changed until the same moment" {
   })
 }
 
-test "a change of rate that's still waiting for its turn at 18:00 isn't charged tonight" {
+test "a change of rate that's still waiting for its turn when tonight closes isn't charged tonight" {
   with_server(() => {
     _ = new_regular(new_employer("Acme", "185"), "Ann", new_room("A"), [scenes.stretch(2, 2)])
-    wait_until(Boundary.winter.evening, -5s)
-    scenarios.set_peer("sql", :slow(100ms))
-    until = Moment.from_ms(scenarios.checkpoint().at) + 7s
-    _ = tasks.all(
-      () => hold_turn_until(until),
-      () => {
-        _ = tasks.sleep(2s)
-        expect scenes.set_rate(1, "200").status() == 200
-      },
-    )
+    send_across_closing(18, () => scenes.set_rate(1, "200"))
 
     wait_until(Boundary.winter.morning, 30s)
     expect read_bill().total == "185.00"

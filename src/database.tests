@@ -197,7 +197,7 @@ test "the database refuses to book a night twice, or to change a past one" {
   })
 }
 
-test "the database keeps the rate of the nights that have begun, whoever changes it" {
+test "the database keeps the rate of the nights that have closed, whoever changes it" {
   with_camp(() => {
     run_transaction(["update employer set name = 'Apex'", "update room set name = name || '1'"])
     expect test_db.rows("select * from former_rate").is_empty()
@@ -216,7 +216,7 @@ test "the database keeps the rate of the nights that have begun, whoever changes
   })
 }
 
-test "the database gives a night that gets its room after 18:00 the rate of that moment" {
+test "the database gives a night that gets its room after its closing time the rate of that moment" {
   with_camp(() => {
     scenes.wait_for_time(5, "18:00")
     run_transaction(["update employer set nightly_rate = 1", move(2, 5, room: 2)])

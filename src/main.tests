@@ -6,15 +6,13 @@ import random
 import sql
 import tasks
 import time { Date }
-import server/db { Schema }
 import server/scenarios { TestClient }
-import server/test_db
 import ./calendar { Cleaning }
-import ./database
 import ./employers { Dollars }
 import ./schedule { Rotation, Schedule }
 import ./scenes {
-  let_pass, manager, march, new_employer, new_room, new_worker, put_schedule, with_server,
+  OldVersion, let_pass, manager, march, new_employer, new_room, new_worker, put_schedule,
+  with_server,
 }
 
 with scenarios
@@ -883,11 +881,10 @@ fn Camp.inserts(self) -> List<Sql> {
 
 test "whatever an older version left, every rule holds by the first answer" (seed: u64) {
   set_time_limit(5m)
-  (migrations, has_hours) = each((14, false), (41, true))
+  (version, has_hours) = each((OldVersion.first, false), (OldVersion.before_check_in_closed, true))
   var rng = random.new(seed)
   old_camp = Camp { ..draw_old_camp(edit rng, has_hours), today: 2, hour: 10 + rng.below(10) }
-  steps = database.Migrations.steps[..migrations]
-  test_db.run(main, steps, autostart: false, inserts: old_camp.inserts(), () => {
+  scenes.with_upgrade(version, old_camp.inserts(), autostart: false, () => {
     var camp = copy old_camp
     camp.settle()
     expected = by_date(camp.lend_rooms(camp.send_all_back(camp.nights)))

@@ -2,11 +2,9 @@ import keys
 import tasks
 import server/scenarios { Reply, TestClient }
 import server/test_db
-import ./database
-import ./main
 import ./scenes {
-  assign, chart, kept_by, let_pass, manager, new_employer, new_regular, new_room, new_same_day_room,
-  put_schedule, read_bill, rotation, stretch, wait_for_time, with_server,
+  OldVersion, assign, chart, kept_by, let_pass, manager, new_employer, new_regular, new_room,
+  new_same_day_room, put_schedule, read_bill, rotation, stretch, wait_for_time, with_server,
 }
 
 with scenarios
@@ -283,7 +281,7 @@ test "when several schedules change at once, each room goes to one worker" {
 
 // ## Closed nights
 
-test "tonight can be dropped for nothing until 18:00" {
+test "tonight can be dropped for nothing until it closes" {
   with_server(() => {
     acme = new_employer("Acme", "185.00")
     ann = new_regular(acme, "Ann", new_room("A"), [stretch(1, 3)])
@@ -296,7 +294,7 @@ test "tonight can be dropped for nothing until 18:00" {
   })
 }
 
-test "from 18:00, tonight is kept and billed once, however often it's dropped" {
+test "once it has closed, tonight is kept and billed once, however often it's dropped" {
   with_server(() => {
     acme = new_employer("Acme", "185.00")
     ann = new_regular(acme, "Ann", new_room("A"), [stretch(1, 3)])
@@ -599,9 +597,8 @@ const stuck_camp: List<Sql> = [
 ]
 
 test "a camp where everyone fits is put right by an upgrade" {
-  // The first version had 14 migrations, and the last one that didn't do this had 41.
-  count = each(14, 41)
-  test_db.run(main.main, database.Migrations.steps[..count], inserts: stuck_camp, () => {
+  version: OldVersion = each(:first, :before_check_in_closed)
+  scenes.with_upgrade(version, stuck_camp, () => {
     expect [2, 3, 4].map(worker => chart(worker)) == ["..A", "...BB", "....A"]
     expect manager().get("/collisions").int_at("items.size") == 0
   })

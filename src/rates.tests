@@ -1,9 +1,6 @@
 import keys
 import tasks
 import server/scenarios { TestClient, anonymous }
-import server/test_db
-import ./database
-import ./main
 import ./scenes {
   chart, let_pass, manager, new_employer, new_regular, new_same_day_room, put_schedule, read_bill,
   set_rate, stretch, wait_for_date, wait_for_end_of_march, wait_for_time, with_server,
@@ -98,7 +95,6 @@ test "only the manager changes a rate, and only to one that a new employer could
 }
 
 test "a camp from before rates could change opens, and a new rate outlasts a restart" {
-  steps = database.Migrations.steps[..36]
   camp: List<Sql> = [
     "insert into room (name, cleaning_hours) values ('A', 4)",
     "insert into employer (name, nightly_rate) values ('Acme', 185)",
@@ -111,7 +107,7 @@ test "a camp from before rates could change opens, and a new rate outlasts a res
       values (1, 1, '2027-03-05', 1, 1), (1, 1, '2027-03-06', 1, 1)
       """,
   ]
-  test_db.run(main.main, steps, inserts: camp, () => {
+  scenes.with_upgrade(:before_rates_changed, camp, () => {
     expect acme_rate() == "185.00"
     expect set_rate(1, "190").status() == 200
     let_pass(1m)
@@ -152,7 +148,7 @@ test "last night keeps its rate, even before it's billed at 06:00" {
   })
 }
 
-test "after 18:00, a new rate is charged tonight just for those who get a room after it" {
+test "once tonight has closed, a new rate is charged for it just for those who get a room after it" {
   with_server(() => {
     acme = acme_with_ann(1, 1)
     (bo, cy) = (new_regular(acme, "Bo", 1, []), new_regular(acme, "Cy", 1, []))
@@ -219,7 +215,6 @@ test "a night that's given a check-in hour that has passed costs the rate of tha
 
 test "a night from before nights closed at check-in keeps the price that it had at 18:00" {
   // That version left these rows if the rate became 200 at 15:00 on the 1st, and 300 a day later.
-  steps = database.Migrations.steps[..41]
   camp: List<Sql> = [
     "insert into room (name, cleaning_hours) values ('A', 4)",
     "insert into employer (name, nightly_rate) values ('Acme', 300)",
@@ -230,7 +225,7 @@ test "a night from before nights closed at check-in keeps the price that it had 
       values (1, 1, '2027-03-01', 1, 1, 12), (1, 1, '2027-03-02', 1, 1, 12)
       """,
   ]
-  test_db.run(main.main, steps, inserts: camp, () => {
+  scenes.with_upgrade(:before_check_in_closed, camp, () => {
     wait_for_time(2, "19:00")
     expect set_rate(1, "400").status() == 200
     let_pass(24h)

@@ -3,8 +3,6 @@ import random
 import tasks
 import server/scenarios { Reply, anonymous }
 import server/test_db
-import ./database
-import ./main
 import ./scenes {
   chart, manager, new_employer, new_regular, new_room, put_schedule, set_cleaning, with_server,
 }
@@ -73,10 +71,8 @@ test "a name that differs from another only by white space or case is taken" {
 }
 
 test "a camp that already has names that look alike starts, and keeps those rooms" {
-  // These are the migrations from before such names were refused.
-  steps = database.Migrations.steps[..19]
   rooms: Sql = "insert into room (name, cleaning_nights) values ('A101', 1), ('A101 ', 1), (' ', 1)"
-  test_db.run(main.main, steps, inserts: [rooms], () => {
+  scenes.with_upgrade(:before_names_were_checked, [rooms], () => {
     expect listed_names() == ["A101", "A101 ", " "]
     expect is_taken(add("a101"))
     expect add("A102").status() == 201
@@ -169,7 +165,6 @@ test "only the manager changes a room's cleaning, with exactly one good field" {
 }
 
 test "a camp from before there were hours opens unchanged, and a shorter cleaning houses everyone" {
-  steps = database.Migrations.steps[..23]
   camp: List<Sql> = [
     "insert into room (name, cleaning_nights) values ('A', 1), ('B', 1)",
     "insert into employer (name, nightly_rate) values ('Acme', 185)",
@@ -184,7 +179,7 @@ test "a camp from before there were hours opens unchanged, and a shorter cleanin
       values (1, 1, '2027-03-02', 1, 1), (1, 2, '2027-03-03', 1, 2), (1, 3, '2027-03-02', 1, null)
       """,
   ]
-  test_db.run(main.main, steps, inserts: camp, () => {
+  scenes.with_upgrade(:before_hours, camp, () => {
     expect (chart(1), chart(2), chart(3)) == (".A", "..B", ".?")
     for at in 0..2 { expect listed_cleaning(at) == ("1", "null") }
     expect manager().get("/workers/1/schedule").body

@@ -21,6 +21,21 @@ pub fn server_keys() -> FakeKeys {
 
 pub fn with_server(scene: fn()) { test_db.run(main.main, database.Migrations.steps, scene) }
 
+// Earlier versions of the program, and how many of the migrations each had.
+pub table OldVersion        | migrations: Size {
+  first                     | 14
+  before_names_were_checked | 19
+  before_hours              | 23
+  before_rates_changed      | 36
+  before_check_in_closed    | 41  // Every night closed at 18:00, and no upgrade repaired a camp.
+}
+
+// Like `with_server`, on a database in which that version left these rows.
+pub fn with_upgrade(from: OldVersion, rows: [Sql], autostart: Bool = true, scene: fn()) {
+  steps = database.Migrations.steps[..from.migrations]
+  test_db.run(main.main, steps, autostart: autostart, inserts: rows, scene)
+}
+
 fn with_token(name: Str, token: Str) -> TestClient {
   as_user(name).with_header("authorization", "Bearer {token}")
 }
