@@ -34,3 +34,17 @@ test "an employer needs a name of its own, and a rate in whole cents" {
     expect manager().post("/employers", `{"name":"Bolt","nightly_rate":1.005}`).status() == 400
   })
 }
+
+test "a retry with the same key gets the same employer, and one with no key finds its name taken" {
+  with_server(() => {
+    _ = new_employer("Acme", "185.00")
+    keyed = manager().with_header("idempotency-key", "employer")
+    bolt = `{"name":"Bolt","nightly_rate":185.00}`
+    (first, retry) = (keyed.post("/employers", bolt), keyed.post("/employers", bolt))
+    expect (first.status(), retry.status()) == (201, 201) and retry.body == first.body
+
+    unkeyed = manager().post("/employers", bolt)
+    expect unkeyed.status() == 409 and unkeyed.contains("name_taken")
+    expect manager().get("/employers").int_at("items.size") == 2
+  })
+}

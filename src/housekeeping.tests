@@ -1,7 +1,7 @@
 import keys
 import server/scenarios
 import ./scenes {
-  chart, manager, new_employer, new_regular, new_same_day_room, put_schedule, stretch,
+  chart, manager, new_employer, new_regular, new_room, new_same_day_room, put_schedule, stretch,
   wait_for_time, with_server,
 }
 
@@ -63,6 +63,22 @@ test "the list has lent rooms too, and the hours that each night had" {
     expect manager().get("/cleanings?date=2027-03-06").json_at("items")
       == `[{"room_id":2,"room":"B","leaving_worker_id":1,"check_out_hour":16,`
         + `"arriving_worker_id":null,"check_in_hour":null}]`
+  })
+}
+
+test "a room is listed just on the date that it's left, even for another room" {
+  with_server(() => {
+    (acme, a, _) = (new_employer("Acme", "185.00"), new_room("A", 3), new_room("B", 3))
+    (ann, bo) = (new_regular(acme, "Ann", a, []), new_regular(acme, "Bo", a, []))
+    _ = (put_schedule(acme, ann, [], [8]), put_schedule(acme, bo, [], [3, 4, 5, 6]))
+    expect chart(bo) == "..AABB"
+
+    var listed = List<(Int, Text)>()
+    for day in 1..=12 {
+      for line in cleanings("date={scenes.march(day)}") { listed.push((day, line)) }
+    }
+
+    expect listed == [(5, "A 2@8"), (7, "B 2@8"), (9, "A 1@8")]
   })
 }
 

@@ -7,6 +7,7 @@ import sql
 import tasks
 import time { Date }
 import server/scenarios { TestClient }
+import server/test_db
 import ./calendar { Cleaning }
 import ./employers { Dollars }
 import ./schedule { Rotation, Schedule }
@@ -949,4 +950,68 @@ test "every rule holds when changes race each other, fail and are sent again" {
       if was_saved { expect camp.nights == nights }
     }
   })
+}
+
+// ## Limits and settings
+
+// Sends a schedule as it's written, since the type can't hold one that's over a limit.
+fn send_schedule(employer: TestClient, rotations: [Text], extra_nights: [Text] = []) -> Int {
+  body = "\{\"rotations\":[{rotations.join(",")}],\"extra_nights\":[{extra_nights.join(",")}]}"
+  employer.put("/workers/1/schedule", body).status()
+}
+
+fn rotation_json(first: Int, last: Int, nights_on: Int, nights_off: Int) -> Text {
+  json.object()
+    .text("first_night", "{march(first)}")
+    .text("last_night", "{march(last)}")
+    .int("nights_on", nights_on)
+    .int("nights_off", nights_off)
+    .finish()
+}
+
+test "each limit is accepted, and one more is refused" {
+  (over, changed, added) = each((0, 200, 201), (1, 400, 400))
+  with_server(() => {
+    acme = new_employer("Acme", "185.00")
+    _ = scenes.new_worker(acme, "Ann")
+
+    rotations = List.filled_by(100 + over, i => rotation_json(i + 1, i + 1, 1, 0))
+    expect send_schedule(acme, rotations) == changed
+    extra_nights = List.filled_by(1000 + over, i => "\"{march(1 + i % 700)}\"")
+    expect send_schedule(acme, [], extra_nights) == changed
+    expect send_schedule(acme, [rotation_json(1, 400, 365 + over, 1)]) == changed
+    expect send_schedule(acme, [rotation_json(1, 400, 1, 365 + over)]) == changed
+    expect acme.get("/occupancy?from={march(1)}&through={march(1000 + over)}").status() == changed
+
+    name = "é".repeat(100 + over)
+    named = json.object().text("name", name).finish()
+    expect manager().post("/rooms", named).status() == added
+    expect acme.post("/workers", named).status() == added
+    employer = json.object().text("name", name).int("nightly_rate", 185).finish()
+    expect manager().post("/employers", employer).status() == added
+  })
+}
+
+fn count_tables() -> Size {
+  test_db.rows("select 1 from pg_tables where schemaname = 'public'").size
+}
+
+test "without a manager's token of 16 bytes, the server says so and makes no tables" {
+  token: Str? = each(none, "fifteen-bytes-x")
+  with Keys, keys.KeyChecks = scenes.server_keys(token) {
+    test_db.run(main, [], autostart: false, () => {
+      ended = scenarios.run_command("")
+      expect ended.exit_code != 0 and ended.stderr.contains("MANAGER_TOKEN")
+      expect count_tables() == 0
+    })
+  }
+}
+
+test "with a manager's token of 16 bytes, the server starts" {
+  with Keys, keys.KeyChecks = scenes.server_keys("sixteen-bytes-xx") {
+    test_db.run(main, [], () => {
+      expect scenarios.anonymous().get("/healthz").status() == 200
+      expect count_tables() > 0
+    })
+  }
 }

@@ -125,6 +125,44 @@ test "the manager may allow collisions, and so swap two workers' rooms" {
   })
 }
 
+test "a guest counts against a room, even if the move would send them back to their own" {
+  with_server(() => {
+    (acme, a, b) = (new_employer("Acme", "185.00"), new_room("A"), new_room("B"))
+    (ann, bo) = (new_regular(acme, "Ann", a, []), new_regular(acme, "Bo", a, []))
+    for worker in [ann, bo] { _ = put_schedule(acme, worker, [], [5, 6]) }
+    expect chart(bo) == "....BB"
+
+    expect listed_ids("/workers/{ann}/compatible-rooms") == []
+    refused = assign(ann, b)
+    expect refused.status() == 409 and refused.contains("incompatible")
+
+    allowed = assign(ann, b, allow_collisions: true)
+    expect allowed.status() == 200 and allowed.json_at("collisions") == "[]"
+    expect (chart(ann), chart(bo)) == ("....BB", "....AA")
+  })
+}
+
+test "a worker who's given the same room again keeps their place in line, unless it was taken away" {
+  is_taken_away = each(false, true)
+  with_server(() => {
+    (acme, a) = (new_employer("Acme", "185.00"), new_room("A"))
+    [ann, bo, cy] =
+      ["Ann", "Bo", "Cy"].map(name => new_regular(acme, name, a, [])) else panic("there are three")
+    for worker in [ann, bo, cy] { _ = put_schedule(acme, worker, [], [5]) }
+
+    if is_taken_away {
+      expect manager().delete("/workers/{bo}/room").status() == 204
+    }
+
+    again = assign(bo, a, allow_collisions: is_taken_away)
+    expect again.status() == 200 and again.int_at("collisions.size") == 1
+
+    _ = put_schedule(acme, ann, [])
+    expect (chart(bo), chart(cy))
+      == if is_taken_away { ("....?", "....A") } else { ("....A", "....?") }
+  })
+}
+
 test "when two workers with the same nights are given a room at once, only one gets it" {
   with_server(() => {
     (acme, room) = (new_employer("Acme"), new_room("A"))

@@ -212,6 +212,28 @@ test "a worker who is waiting gets a freed room before the changed worker is len
   })
 }
 
+test "a waiting night reserves nothing, so a later one may keep it out until that's dropped" {
+  with_server(() => {
+    (acme, a) = (new_employer("Acme", "185.00"), new_room("A"))
+    [ann, bo, cy] =
+      ["Ann", "Bo", "Cy"].map(name => new_regular(acme, name, a, [])) else panic("there are three")
+    for (worker, day) in [(ann, 5), (bo, 6), (cy, 7)] { _ = put_schedule(acme, worker, [], [day]) }
+    expect (chart(bo), chart(cy)) == (".....?", "......A")
+
+    _ = put_schedule(acme, ann, [])
+    expect chart(bo) == ".....?" and kept_by(bo) == [[cy]]
+
+    b = new_room("B")
+    expect chart(bo) == ".....B"
+    refused = manager().delete("/rooms/{b}")
+    expect refused.status() == 409 and refused.contains("room_in_use")
+
+    _ = put_schedule(acme, cy, [])
+    expect chart(bo) == ".....A"
+    expect manager().delete("/rooms/{b}").status() == 204
+  })
+}
+
 // Ann has A on the 5th to the 7th. Di has B on the one of those that's furthest from Cy's night,
 // and C on the others. They all have the 20th too, so Bo and Ed, who are workers 4 and 5, will
 // wait.

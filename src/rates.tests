@@ -213,6 +213,32 @@ test "a night that's given a check-in hour that has passed costs the rate of tha
   })
 }
 
+test "a waiting night that gets its room after its check-in hour costs just the rate of that moment" {
+  with_server(() => {
+    acme = acme_with_ann(1, 1)
+    bo = new_regular(acme, "Bo", 1, [])
+    _ = put_schedule(acme, bo, [], [1], check_in: 12)
+    expect chart(bo) == "?"
+
+    wait_for_time(1, "13:00")
+    expect set_rate(1, "190").status() == 200
+    wait_for_time(1, "14:00")
+    expect put_schedule(acme, 1, []).status() == 200
+    wait_for_time(1, "14:30")
+    expect set_rate(1, "200").status() == 200
+    wait_for_time(1, "15:00")
+    expect put_schedule(acme, bo, []).status() == 200
+    expect chart(bo) == "A"
+
+    wait_for_date("2027-04-02", "09:00")
+    bill = read_bill().reply
+    expect bill.json_at("employer.nightly_rate") == "200.00"
+    expect bill.json_at("lines")
+      == `[{"worker_id":2,"worker":"Bo","nights":1,"amount":190.00,`
+        + `"rates":[{"nightly_rate":190.00,"nights":1,"amount":190.00}]}]`
+  })
+}
+
 test "a night from before nights closed at check-in keeps the price that it had at 18:00" {
   // That version left these rows if the rate became 200 at 15:00 on the 1st, and 300 a day later.
   camp: List<Sql> = [

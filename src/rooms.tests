@@ -20,6 +20,16 @@ test "the manager adds rooms, each with its own name and at least one cleaning n
   })
 }
 
+test "a retry with the same key gets the same room, and one with no key finds its name taken" {
+  with_server(() => {
+    keyed = manager().with_header("idempotency-key", "room")
+    (first, retry) = (keyed.post("/rooms", `{"name":"A"}`), keyed.post("/rooms", `{"name":"A"}`))
+    expect (first.status(), retry.status()) == (201, 201) and retry.body == first.body
+    expect is_taken(add("A"))
+    expect listed_names() == ["A"]
+  })
+}
+
 const bad_cleanings: List<Text> = [
   `"cleaning_hours":0`,
   `"cleaning_hours":13`,

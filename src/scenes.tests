@@ -15,8 +15,10 @@ import ./schedule { CheckInHour, CheckOutHour, NightsOff, NightsOn, Rotation, Sc
 const manager_token: Str = "the manager's token for tests"
 
 // The test database accepts any client, so its password is empty.
-pub fn server_keys() -> FakeKeys {
-  FakeKeys.with_keys([("DATABASE_URL", "".bytes), ("MANAGER_TOKEN", manager_token.bytes)])
+pub fn server_keys(token: Str? = manager_token) -> FakeKeys {
+  var known = FakeKeys.with_keys([("DATABASE_URL", "".bytes)])
+  if token is some(text) { known.put("MANAGER_TOKEN", text.bytes) }
+  known
 }
 
 pub fn with_server(scene: fn()) { test_db.run(main.main, database.Migrations.steps, scene) }
