@@ -2,17 +2,15 @@
 // functions, and the library adds the owner's condition, so a handler can't forget it.
 
 import error
-import json { Json }
 import keys
 import sql { Row }
-import time { Date }
 import server/auth
 import server/db { Tx }
 import server/http { MaybeStaff, SignedIn, Staff }
-import server/row_ids { Id }
+import server/row_ids
 import server/tables
 import server/verbs
-import ./calendar { Cleaning, CleaningHours, CleaningNights }
+import ./camp { Room }
 import ./clock { Now }
 
 // ## Callers
@@ -97,20 +95,6 @@ pub fn visible_former_rates(viewer: Viewer) -> sql.Rows<FormerRates> {
 
 pub type Rooms {}
 
-pub data Room is Row {
-  id: Id<Rooms>,
-  name: Text,
-  cleaning_nights: CleaningNights?,
-  cleaning_hours: CleaningHours?,
-}
-
-pub Room is Json { writes_null = true }
-
-pub fn Room.cleaning(self) -> Cleaning {
-  if @cleaning_hours is some(hours) { return :hours(hours) }
-  :nights(@cleaning_nights else panic("the database gives a room one or the other"))
-}
-
 Rooms is tables.Unowned {
   name = "room"
   Public = Room
@@ -186,29 +170,6 @@ pub fn visible_bookings(viewer: Viewer) -> sql.Rows<Bookings> {
   if viewer.staff is some(manager) { return bookings_for_manager(manager) }
   Bookings.readable(viewer.caller.owner())
 }
-
-// Whether a booking can still be dropped or moved, since its night is neither past nor closed.
-pub fn is_open(now: Now) -> sql.Where<Bookings> {
-  (night, hour) = (Date.from_day_number(now.last_closing.night), now.last_closing.hour)
-  """
-    night >= {now.tonight}
-      and (room_id is null or (night, least(check_in_hour, 18)) > ({night}::date, {hour}))
-    """
-}
-
-// Whether `booking` and `other` can't both have `room`, which are three of a statement's rows. It's
-// calendar.stet's rule, written so that an index by night can find `other`.
-pub const are_too_near: Sql = """
-  (other.worker_id <> booking.worker_id
-    and other.night between booking.night - coalesce(room.cleaning_nights, 1)
-      and booking.night + coalesce(room.cleaning_nights, 1)
-    and case
-      when room.cleaning_hours is null or other.night = booking.night then true
-      when other.night < booking.night
-        then booking.check_in_hour - other.check_out_hour < room.cleaning_hours
-      else other.check_in_hour - booking.check_out_hour < room.cleaning_hours
-    end)
-  """
 
 // Whoever has this is the only one changing bookings, across all copies of the server, until their
 // transaction ends.

@@ -10,6 +10,7 @@ import server/http
 import server/verbs { Verbs }
 import ./access { Viewer }
 import ./calendar { RoomId, WorkerId }
+import ./camp
 import ./clock { Closing }
 import ./employers { Dollars, Employer, NightlyRate }
 import ./rates { Rates }
@@ -261,7 +262,7 @@ fn show_bill(viewer: Viewer, edit tx: Tx, id: Int, month: YearMonth) -> Bill {
   finished = clock.last_finished_night(edit tx)
   workers = tx.all<Booked>("""
     select worker.id as worker_id, worker.name as worker,
-      array_agg(booking.night - date '1970-01-01') as nights, array_agg(booking.room_id) as rooms,
+      array_agg({camp.night_number}) as nights, array_agg(booking.room_id) as rooms,
       array_agg(booking.check_in_hour) as check_in_hours, array_agg(booking.late_rate) as late_rates
     from {access.visible_bookings(viewer)}
       join {access.visible_workers(viewer)} on worker.id = booking.worker_id

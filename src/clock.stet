@@ -3,6 +3,7 @@ import sql { Row }
 import time { Date }
 import server/db { Tx }
 import server/row
+import ./camp
 import ./schedule { CheckInHour, Night }
 
 const camp_zone: Sql = "'America/Edmonton'"
@@ -29,9 +30,10 @@ pub data Now is Row { tonight: Date, last_closing: Closing }
 // call, and not by when the transaction began.
 pub fn now(edit tx: Tx) -> Now {
   row.required(tx.one<Now>("""
-    select {camp_time}::date as tonight, since_noon::date - date '1970-01-01' as night,
+    select {camp_time}::date as tonight, {camp.night_number} as night,
       least(12 + extract(hour from since_noon)::int, 18) as hour
-    from (select clock_timestamp() at time zone {camp_zone} - interval '12 hours' as since_noon) clock
+    from (select clock_timestamp() at time zone {camp_zone} - interval '12 hours' as since_noon) clock,
+      lateral (select clock.since_noon::date as night) closing
     """))
 }
 

@@ -10,6 +10,7 @@ import server/row_ids { Id }
 import server/verbs { Verbs }
 import ./access { Bookings, Viewer, Workers }
 import ./calendar { RoomId, WorkerId }
+import ./camp
 import ./clock
 
 pub fn add_routes(edit router: http.Router<Text>) {
@@ -43,13 +44,13 @@ fn collisions(
       lent.id as temporary_room_id, lent.name as temporary_room,
       array(
         select distinct other.worker_id from {bookings} other
-        where other.room_id = room.id and {access.are_too_near}
+        where other.room_id = room.id and {camp.are_too_near}
         order by 1) as kept_by
-    from {bookings}
+    from {bookings.where(camp.is_collision())}
       join {workers} on worker.id = booking.worker_id
       join {access.rooms()} on room.id = booking.regular_room_id
       left join {access.rooms()} lent on lent.id = booking.room_id
-    where booking.room_id is distinct from booking.regular_room_id and booking.night >= {tonight}
+    where booking.night >= {tonight}
     """
 }
 

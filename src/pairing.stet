@@ -6,8 +6,9 @@ import server/db { Page, Tx }
 import server/http
 import server/owned
 import server/verbs { Verbs }
-import ./access { Bookings, Manager, Room }
+import ./access { Bookings, Manager }
 import ./calendar { RoomId, WorkerId }
+import ./camp { Room }
 import ./clock { Now }
 import ./collisions { Outcome }
 import ./planner { Subject }
@@ -29,7 +30,7 @@ data Fit is sql.Row { worker_id: WorkerId, room_id: RoomId }
 
 // A closed night can't move, so here it counts as a past one.
 fn open_bookings(manager: Manager, now: Now) -> sql.Rows<Bookings> {
-  access.bookings_for_manager(manager).where(access.is_open(now))
+  access.bookings_for_manager(manager).where(camp.is_open(now))
 }
 
 // Each worker, with each room that they fit. They fit if all of their open nights are a
@@ -51,13 +52,12 @@ fn fits(manager: Manager, now: Now) -> sql.Rows<Fit> {
           and held.night >= {now.tonight}::date - coalesce(room.cleaning_nights, 1)
         union all
         select owed.worker_id, owed.night, owed.check_in_hour, owed.check_out_hour
-        from {open} owed
-        where owed.regular_room_id = room.id
-          and owed.room_id is distinct from owed.regular_room_id) booking
+        from {open.where(camp.is_collision())} owed
+        where owed.regular_room_id = room.id) booking
       where booking.worker_id <> worker.id and exists (
         select 1 from {open} other
         where other.employer_id = worker.employer_id and other.worker_id = worker.id
-          and {access.are_too_near}
+          and {camp.are_too_near}
         offset 0))
     """
 }

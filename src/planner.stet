@@ -5,9 +5,9 @@ import sql { Row }
 import time { Date }
 import server/db { Tx }
 import server/http
-import ./access { Bookings, Room, Turn }
+import ./access { Bookings, Turn }
 import ./calendar { Calendar, RoomId, Sleeper, WorkerId }
-import ./clock { Closing }
+import ./camp { Room, night_number }
 import ./lending { Loans, Vacancies }
 import ./returning { Displaced }
 import ./schedule { Night, Schedule }
@@ -38,7 +38,7 @@ fn Subject.sleeper(self) -> Sleeper {
 pub fn reschedule(edit tx: Tx, turn: Turn, worker: Subject) {
   wanted = worker.schedule.value.upcoming_nights(turn.now.tonight.day_number())
   upcoming = upcoming_bookings(turn, worker)
-  open = upcoming.where(access.is_open(turn.now))
+  open = upcoming.where(camp.is_open(turn.now))
   var freed = release(edit tx, open.where("night <> all({dates(wanted)}::date[])"))
 
   new = worker.sleeper()
@@ -53,7 +53,7 @@ pub fn reschedule(edit tx: Tx, turn: Turn, worker: Subject) {
 
 // Books all of the worker's open nights again, once their regular room has changed.
 pub fn rehouse(edit tx: Tx, turn: Turn, worker: Subject) {
-  open = upcoming_bookings(turn, worker).where(access.is_open(turn.now))
+  open = upcoming_bookings(turn, worker).where(camp.is_open(turn.now))
   nights = tx.all<Night>("select {night_number} from {open} order by night")
   freed = release(edit tx, open)
   settle(edit tx, turn, freed, worker, nights, has_new_hours: false)
@@ -139,7 +139,7 @@ fn find_misfits(edit tx: Tx, turn: Turn, bookings: sql.Rows<Bookings>, new: Slee
       join {access.rooms()} on room.id = booking.room_id
     where 0 < (
       select count(*) from {access.bookings_for_planner(turn)} other
-      where other.room_id = room.id and {access.are_too_near})
+      where other.room_id = room.id and {camp.are_too_near})
     """)
 }
 
@@ -283,8 +283,6 @@ fn lend_to_waiting(edit tx: Tx, turn: Turn, room_ids: [RoomId], changed: Changed
 // Rows take far more memory than calendars do, so a statement reads at most this many nights.
 const page_size = 100_000
 
-// A booking's night, as a Night.
-const night_number: Sql = "(night - date '1970-01-01')"
 const sleeper_columns: Sql = "worker_id, check_in_hour, check_out_hour"
 
 fn dates(nights: [Night]) -> List<Date> { nights.map(night => Date.from_day_number(night)) }
@@ -317,8 +315,8 @@ fn load_rooms_to_lend(edit tx: Tx, turn: Turn, rooms: sql.Rows<Room>) -> List<Ro
 }
 
 fn open_collisions(turn: Turn) -> sql.Rows<Bookings> {
-  open = access.bookings_for_planner(turn).read_only().where(access.is_open(turn.now))
-  open.where("room_id is distinct from regular_room_id")
+  open = access.bookings_for_planner(turn).read_only().where(camp.is_open(turn.now))
+  open.where(camp.is_collision())
 }
 
 fn waiting_bookings(turn: Turn) -> sql.Rows<Bookings> {
@@ -364,17 +362,17 @@ fn load_blockers(edit tx: Tx, turn: Turn, freed: [RoomId]) -> List<Displaced> {
       where booking.room_id is not null
         and 0 = (
           select count(*) filter (where other.room_id = other.regular_room_id) from {bookings} other
-          where other.room_id = room.id and {access.are_too_near})
+          where other.room_id = room.id and {camp.are_too_near})
         and 0 < (
           select count(*) from {access.rooms()} join {displaced} other on other.regular_room_id = room.id
-          where room.id = booking.room_id and {access.are_too_near})),
+          where room.id = booking.room_id and {camp.are_too_near})),
     candidate as (
       select * from hopeful where regular_room_id = any({freed})
       union
       select held_up.* from candidate booking join {access.rooms()} on room.id = booking.room_id,
         lateral (
           select * from hopeful other
-          where other.regular_room_id = room.id and {access.are_too_near}
+          where other.regular_room_id = room.id and {camp.are_too_near}
           offset 0) held_up)
     select id, {sleeper_columns}, {night_number} as night, regular_room_id, room_id
     from candidate where regular_room_id is not null order by id
@@ -415,11 +413,6 @@ fn insert_bookings(
 
 // The nights that one worker has in one room, with the same hours.
 data Sleepers is Row { room_id: RoomId?, worker: Sleeper, nights: List<Night> }
-
-// Whether a night that has a room is past or closed.
-fn is_settled(turn: Turn, worker: Sleeper, night: Night) -> Bool {
-  Closing(night, worker.check_in_hour) <= turn.now.last_closing
-}
 
 // The first and last nights of each run of those within `reach` of `nights`. Runs that are under
 // two weeks apart are joined, since it's quicker to read on than to look up the next.
@@ -469,7 +462,7 @@ fn make_calendars(turn: Turn, rooms: [Room], found: [Sleepers]) -> List<Calendar
   var settled = Map<RoomId?, Map<Night, Sleeper>>()
   for sleepers in found {
     for night in sleepers.nights {
-      if is_settled(turn, sleepers.worker, night) {
+      if camp.is_settled(turn.now, night, sleepers.worker.check_in_hour) {
         settled.get_or_insert(sleepers.room_id, Map())[night] = sleepers.worker
       }
     }
@@ -485,7 +478,7 @@ fn make_calendars(turn: Turn, rooms: [Room], found: [Sleepers]) -> List<Calendar
     edit calendar = calendars.get(sleepers.room_id else panic("only rooms were asked for"))
       else panic("only these rooms were asked for")
     for night in sleepers.nights {
-      if not is_settled(turn, sleepers.worker, night)
+      if not camp.is_settled(turn.now, night, sleepers.worker.check_in_hour)
           and not calendar.book(sleepers.worker, night) {
         panic("the database keeps workers apart")
       }

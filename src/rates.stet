@@ -3,6 +3,7 @@ import sql { Row }
 import time { Date }
 import server/db { Tx }
 import ./access { Viewer }
+import ./camp
 import ./clock { Closing }
 import ./employers { Employer, NightlyRate }
 
@@ -34,8 +35,8 @@ pub proof fn change_spares_closed_nights(was: Rates, now: Rates, until: Closing,
 // Leaves out the rates that had ended before the `first` night that's wanted.
 pub fn load(viewer: Viewer, edit tx: Tx, employer: Employer, first: Date) -> Rates {
   former = tx.all<FormerRate>("""
-    select last_night - date '1970-01-01' as night, last_hour as hour, nightly_rate
-    from {access.visible_former_rates(viewer)}
+    select {camp.night_number} as night, last_hour as hour, nightly_rate
+    from {access.visible_former_rates(viewer)}, lateral (select former_rate.last_night as night) until
     where employer_id = {employer.id} and last_night >= {first}
     order by last_night, last_hour
     """)

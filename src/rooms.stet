@@ -9,8 +9,9 @@ import server/http { Created }
 import server/owned
 import server/row
 import server/verbs { Verbs }
-import ./access { Manager, Room }
+import ./access { Manager }
 import ./calendar { CleaningHours, CleaningNights, RoomId, WorkerId }
+import ./camp { Room }
 import ./clock { Now }
 import ./planner
 
@@ -99,10 +100,10 @@ fn has_cleaning_conflict(manager: Manager, edit tx: Tx, now: Now, id: RoomId) ->
   bookings = access.bookings_for_manager(manager)
   row.required(tx.one<Bool>("""
     select exists (
-      select 1 from {bookings.where(access.is_open(now))}
+      select 1 from {bookings.where(camp.is_open(now))}
         join {access.rooms()} on room.id = booking.room_id
         join {bookings} other on other.room_id = room.id
-      where room.id = {id} and {access.are_too_near})
+      where room.id = {id} and {camp.are_too_near})
     """))
 }
 
@@ -122,9 +123,7 @@ fn is_used(manager: Manager, edit tx: Tx, id: RoomId) -> Bool {
   row.required(tx.one<Bool>("""
     select exists (select 1 from {access.workers_for_manager(manager)} where regular_room_id = {id})
       or exists (select 1 from {bookings} where room_id = {id})
-      or exists (
-        select 1 from {bookings}
-        where regular_room_id = {id} and room_id is distinct from regular_room_id)
+      or exists (select 1 from {bookings.where(camp.is_collision())} where regular_room_id = {id})
     """))
 }
 
