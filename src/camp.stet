@@ -21,8 +21,29 @@ pub data Room is Row {
 pub Room is Json { writes_null = true }
 
 pub fn Room.cleaning(self) -> Cleaning {
-  if @cleaning_hours is some(hours) { return :hours(hours) }
-  :nights(@cleaning_nights else panic("the database gives a room one or the other"))
+  cleaning_from_fields(@cleaning_nights, @cleaning_hours)
+    else panic("the database gives a room one or the other")
+}
+
+// Rows and requests have a cleaning as a pair of fields. Returns none if both are given.
+pub fn cleaning_from_fields(
+  nights: CleaningNights?,
+  hours: CleaningHours?,
+  if_neither: Cleaning? = none,
+) -> Cleaning? {
+  match (nights, hours) {
+    (some(count), none) => :nights(count)
+    (none, some(count)) => :hours(count)
+    (none, none) => if_neither
+    (some(_), some(_)) => none
+  }
+}
+
+pub fn cleaning_to_fields(cleaning: Cleaning) -> (CleaningNights?, CleaningHours?) {
+  match cleaning {
+    :nights(count) => (count, none)
+    :hours(count) => (none, count)
+  }
 }
 
 // ## Nights

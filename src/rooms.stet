@@ -34,21 +34,18 @@ data NewRoom is Json {
 }
 
 fn add_room(manager: Manager, edit tx: Tx, new: NewRoom) -> Created<Room> {
-  error.check(
-    new.cleaning_nights is none or new.cleaning_hours is none,
-    "Give cleaning_nights or cleaning_hours, but not both.",
-  )
-  nights: CleaningNights? = if new.cleaning_hours is none {
-    new.cleaning_nights else 1
-  } else {
-    none
-  }
+  cleaning = camp.cleaning_from_fields(
+    new.cleaning_nights,
+    new.cleaning_hours,
+    if_neither: :nights(1),
+  ) else fail error.bad_request("Give cleaning_nights or cleaning_hours, but not both.")
+  (nights, hours) = camp.cleaning_to_fields(cleaning)
 
   turn = access.take_turn(edit tx)
   rooms = access.rooms_for_manager(manager)
   room = tx.execute_one<Room>("""
     insert into {rooms} (name, cleaning_nights, cleaning_hours)
-    values ({new.name}, {nights}, {new.cleaning_hours})
+    values ({new.name}, {nights}, {hours})
     on conflict (name) do nothing returning *
     """)
     else fail name_taken()
@@ -71,15 +68,14 @@ fn name_taken() -> error.Error {
 data NewCleaning is Json { cleaning_nights: CleaningNights?, cleaning_hours: CleaningHours? }
 
 fn change_cleaning(manager: Manager, edit tx: Tx, id: Int, new: NewCleaning) -> Room {
-  error.check(
-    (new.cleaning_nights is none) != (new.cleaning_hours is none),
-    "Give exactly one of cleaning_nights and cleaning_hours.",
-  )
+  cleaning = camp.cleaning_from_fields(new.cleaning_nights, new.cleaning_hours)
+    else fail error.bad_request("Give exactly one of cleaning_nights and cleaning_hours.")
+  (nights, hours) = camp.cleaning_to_fields(cleaning)
 
   turn = access.take_turn(edit tx)
   room = error.found(tx.execute_one<Room>("""
     update {access.rooms_for_manager(manager)}
-    set cleaning_nights = {new.cleaning_nights}, cleaning_hours = {new.cleaning_hours}
+    set cleaning_nights = {nights}, cleaning_hours = {hours}
     where id = {id} returning *
     """))
 

@@ -44,6 +44,9 @@ test "a room has cleaning nights or cleaning hours, and shows both" {
       expect manager().post("/rooms", `{"name":"A",` + bad + "}").status() == 400
     }
 
+    both = manager().post("/rooms", `{"name":"A","cleaning_hours":4,"cleaning_nights":1}`)
+    expect both.contains("Give cleaning_nights or cleaning_hours, but not both.")
+
     expect manager().post("/rooms", `{"name":"A","cleaning_hours":12}`).body
       == `{"id":1,"name":"A","cleaning_nights":null,"cleaning_hours":12}`
     expect manager().post("/rooms", `{"name":"B"}`).body
@@ -164,6 +167,9 @@ test "only the manager changes a room's cleaning, with exactly one good field" {
     for bad in bad_cleanings + ["", `"cleaning_hours":null`] {
       expect manager().put("/rooms/{a}/cleaning", "\{{bad}}").status() == 400
     }
+
+    neither = manager().put("/rooms/{a}/cleaning", `{}`)
+    expect neither.contains("Give exactly one of cleaning_nights and cleaning_hours.")
 
     expect set_cleaning(99, 4, "hours").status() == 404
     expect new_employer("Acme").put("/rooms/{a}/cleaning", `{"cleaning_hours":5}`).status() == 403
