@@ -11,7 +11,7 @@ import ./calendar { RoomId, WorkerId }
 import ./camp { Room }
 import ./clock { Now }
 import ./collisions { Outcome }
-import ./planner { Subject }
+import ./planner { ScheduledWorker }
 import ./rooms { ListedRoom }
 import ./workers { Worker }
 
@@ -69,7 +69,7 @@ fn list_compatible_rooms(
   id: Int,
   paging: owned.Wanted<1000>,
 ) -> Page<ListedRoom> {
-  _ = error.found(tx.find<Subject>(access.workers_for_manager(manager), id))
+  _ = error.found(tx.find<ScheduledWorker>(access.workers_for_manager(manager), id))
   compatible: sql.Rows<ListedRoom> = """
     select room.* from {rooms.with_regulars(manager)} room
       join {fits(manager, clock.now(edit tx))} fit on fit.room_id = room.id
@@ -109,7 +109,7 @@ data Assignment is Json { room_id: RoomId, allow_collisions: Bool = false }
 
 fn assign_room(manager: Manager, edit tx: Tx, id: Int, wanted: Assignment) -> Outcome {
   turn = access.take_turn(edit tx)
-  worker = error.found(tx.find<Subject>(access.workers_for_manager(manager), id))
+  worker = error.found(tx.find<ScheduledWorker>(access.workers_for_manager(manager), id))
   if tx.find<Room>(access.rooms(), wanted.room_id) is none {
     fail error.bad_request("There's no such room.", code: "unknown_room")
   }
@@ -138,7 +138,7 @@ fn is_compatible(manager: Manager, edit tx: Tx, now: Now, worker_id: Int, room_i
 
 fn unassign_room(manager: Manager, edit tx: Tx, id: Int) {
   turn = access.take_turn(edit tx)
-  worker = error.found(tx.find<Subject>(access.workers_for_manager(manager), id))
+  worker = error.found(tx.find<ScheduledWorker>(access.workers_for_manager(manager), id))
   set_regular_room(manager, edit tx, turn, worker, none)
 }
 
@@ -146,10 +146,10 @@ fn set_regular_room(
   manager: Manager,
   edit tx: Tx,
   turn: access.Turn,
-  worker: Subject,
+  worker: ScheduledWorker,
   room_id: RoomId?,
 ) {
-  moved = Subject { ..worker, regular_room_id: room_id }
+  moved = ScheduledWorker { ..worker, regular_room_id: room_id }
   tx.save(access.workers_for_manager(manager), worker, moved)
   planner.rehouse(edit tx, turn, moved)
 }

@@ -22,8 +22,8 @@ part planner/own_nights, planner/going_back, planner/waiting, planner/calendars,
 // room's calendar. Changes take turns, so only one request uses this much at a time.
 pub const route_limits = http.Options { cpu: 10s, memory: 1 << 30 }
 
-// The worker whose bookings are being changed.
-pub data Subject is Row {
+// A worker, with the schedule and the regular room that their bookings come from.
+pub data ScheduledWorker is Row {
   id: WorkerId,
   employer_id: Int,
   regular_room_id: RoomId?,
@@ -31,7 +31,7 @@ pub data Subject is Row {
 }
 
 // All of a worker's open nights have their schedule's hours.
-fn Subject.sleeper(self) -> Sleeper {
+fn ScheduledWorker.sleeper(self) -> Sleeper {
   Sleeper {
     worker_id: @id,
     check_in_hour: @schedule.value.check_in_hour,
@@ -41,28 +41,21 @@ fn Subject.sleeper(self) -> Sleeper {
 
 // Books the worker's new schedule from tonight on. Nights that were already booked keep their
 // rooms, unless new hours don't fit there. A closed night stays, whether it's wanted or not.
-pub fn reschedule(edit tx: Tx, turn: Turn, worker: Subject) {
+pub fn reschedule(edit tx: Tx, turn: Turn, worker: ScheduledWorker) {
   wanted = worker.schedule.value.upcoming_nights(turn.now.tonight.day_number())
-  upcoming = upcoming_bookings(turn, worker)
-  open = upcoming.where(camp.is_open(turn.now))
-  var freed = release(edit tx, open.where("night <> all({dates(wanted)}::date[])"))
+  var freed = drop_unwanted_nights(edit tx, turn, worker, wanted)
+  has_new_hours = has_outdated_nights(edit tx, turn, worker)
+  if has_new_hours { freed += change_hours(edit tx, turn, worker) }
 
-  new = worker.sleeper()
-  outdated =
-    open.where("check_in_hour <> {new.check_in_hour} or check_out_hour <> {new.check_out_hour}")
-  has_new_hours = tx.one<Int>("select id from {outdated} limit 1") is not none
-  if has_new_hours { freed += change_hours(edit tx, turn, worker, outdated) }
-
-  booked = Set.of(tx.all<Night>("select {night_number} from {upcoming}"))
-  settle(edit tx, turn, freed, worker, wanted.filter(night => not booked.has(night)), has_new_hours)
+  new_nights = find_new_nights(edit tx, turn, worker, wanted)
+  hand_out_rooms(edit tx, turn, freed, worker, new_nights, has_new_hours)
 }
 
 // Books all of the worker's open nights again, once their regular room has changed.
-pub fn rehouse(edit tx: Tx, turn: Turn, worker: Subject) {
-  open = upcoming_bookings(turn, worker).where(camp.is_open(turn.now))
-  nights = tx.all<Night>("select {night_number} from {open} order by night")
-  freed = release(edit tx, open)
-  settle(edit tx, turn, freed, worker, nights, has_new_hours: false)
+pub fn rehouse(edit tx: Tx, turn: Turn, worker: ScheduledWorker) {
+  nights = load_open_nights(edit tx, turn, worker)
+  freed = release(edit tx, open_bookings(turn, worker))
+  hand_out_rooms(edit tx, turn, freed, worker, nights, has_new_hours: false)
 }
 
 // Hands out any space that these rooms have, as a change of cleaning may make.
@@ -92,21 +85,21 @@ pub fn repair_after_upgrade(edit tx: Tx) {
 //
 // The order decides who gets a room that two people want. A room's regulars come before guests, and
 // in each of those groups the worker whose schedule changed comes last.
-fn settle(
+fn hand_out_rooms(
   edit tx: Tx,
   turn: Turn,
   freed: [RoomId],
-  worker: Subject,
+  worker: ScheduledWorker,
   nights: [Night],
   has_new_hours: Bool,
 ) {
   vacated = bring_back_regulars(edit tx, turn, freed)
   if worker.regular_room_id is some(room_id) {
-    collisions = book_regular_room(edit tx, turn, worker, room_id, nights)
+    unbooked = book_regular_room(edit tx, turn, worker, room_id, nights)
     waits_with_new_hours = has_new_hours and is_waiting(edit tx, turn, worker)
-    changed = Changed { worker_id: worker.id, waits_with_new_hours, collisions }
+    changed = Changed { worker_id: worker.id, waits_with_new_hours, unbooked }
     loans = lend_to_waiting(edit tx, turn, vacated, changed)
-    book_temporary_rooms(edit tx, turn, worker, changed.collisions, loans)
+    book_temporary_rooms(edit tx, turn, worker, unbooked, loans)
   } else {
     offer_to_waiting(edit tx, turn, vacated)
 

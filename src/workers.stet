@@ -10,7 +10,7 @@ import server/row_ids { Id }
 import server/verbs { Verbs }
 import ./access { AsEmployer, Viewer, Workers }
 import ./collisions { Outcome }
-import ./planner { Subject }
+import ./planner { ScheduledWorker }
 import ./schedule { Refusal, Schedule }
 
 pub fn add_routes(edit router: http.Router<Text>) {
@@ -49,7 +49,7 @@ fn list_workers(viewer: Viewer, paging: owned.Wanted<1000>) -> Page<Worker> {
 }
 
 fn show_schedule(viewer: Viewer, id: Int) -> Schedule {
-  found = db.one<Subject>("select * from {access.visible_workers(viewer)} where id = {id}")
+  found = db.one<ScheduledWorker>("select * from {access.visible_workers(viewer)} where id = {id}")
   error.found(found).schedule.value
 }
 
@@ -59,10 +59,10 @@ fn replace_schedule(employer: AsEmployer, edit tx: Tx, id: Int, new: Schedule) -
   turn = access.take_turn(edit tx)
   tonight = turn.now.tonight.day_number()
   workers = access.own_workers(employer)
-  saved = error.found(tx.find<Subject>(workers, id))
+  saved = error.found(tx.find<ScheduledWorker>(workers, id))
   if new.refusal(saved.schedule.value, tonight) is some(refusal) { fail explain(refusal) }
 
-  changed = Subject { ..saved, schedule: json.AsText(new) }
+  changed = ScheduledWorker { ..saved, schedule: json.AsText(new) }
   tx.must_change("update {workers} set schedule = {changed.schedule} where id = {id}")
   planner.reschedule(edit tx, turn, changed)
   collisions.outcome(

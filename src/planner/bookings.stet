@@ -5,10 +5,14 @@ const sleeper_columns: Sql = "worker_id, check_in_hour, check_out_hour"
 
 fn dates(nights: [Night]) -> List<Date> { nights.map(night => Date.from_day_number(night)) }
 
-fn upcoming_bookings(turn: Turn, worker: Subject) -> sql.Writable<Bookings, sql.Everyone> {
+fn upcoming_bookings(turn: Turn, worker: ScheduledWorker) -> sql.Writable<Bookings, sql.Everyone> {
   access.bookings_for_planner(turn).where(
     "employer_id = {worker.employer_id} and worker_id = {worker.id} and night >= {turn.now.tonight}"
   )
+}
+
+fn open_bookings(turn: Turn, worker: ScheduledWorker) -> sql.Writable<Bookings, sql.Everyone> {
+  upcoming_bookings(turn, worker).where(camp.is_open(turn.now))
 }
 
 fn open_collisions(turn: Turn) -> sql.Rows<Bookings> {
@@ -21,12 +25,18 @@ fn open_collisions(turn: Turn) -> sql.Rows<Bookings> {
 // Rows take far more memory than calendars do, so a statement reads at most this many nights.
 const page_size = 100_000
 
-// The next of these collisions, in the order that they were booked. There may be millions.
-fn load_page(edit tx: Tx, collisions: sql.Rows<Bookings>, after: Int) -> List<Displaced> {
-  tx.all<Displaced>("""
+// Goes through collisions in the order that they were booked. There may be millions.
+type Pages { last_id: Int = 0, is_done: Bool = false }
+
+// Each call may ask for fewer of the `collisions` than the last one did.
+fn Pages.load_next(edit self, edit tx: Tx, collisions: sql.Rows<Bookings>) -> List<Displaced> {
+  page = tx.all<Displaced>("""
     select id, {sleeper_columns}, {night_number} as night, regular_room_id, room_id
-    from {collisions} where id > {after} and regular_room_id is not null order by id limit {page_size}
+    from {collisions} where id > {@last_id} and regular_room_id is not null order by id limit {page_size}
     """)
+
+  if page.size < page_size { @is_done = true } else { @last_id = page[page_size - 1].id }
+  page
 }
 
 // ## Saving
@@ -54,7 +64,7 @@ data NewBooking is Row {
 fn insert_bookings(
   edit tx: Tx,
   turn: Turn,
-  worker: Subject,
+  worker: ScheduledWorker,
   nights: [Night],
   room_at: fn(Size) -> RoomId?,
 ) {

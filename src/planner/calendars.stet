@@ -30,7 +30,7 @@ fn load_calendars(edit tx: Tx, turn: Turn, rooms: [Room], nights: [Night]) -> Li
   var calendars = List<Calendar>()
   for page in rooms.chunks(page_size / max(nights_per_room, 1)) {
     // The `offset` makes Postgres read one run of one room's nights at a time.
-    found = tx.all<Sleepers>("""
+    found = tx.all<NightsInRoom>("""
       select room.id as room_id, sleeper.* from unnest({page.map(room => room.id.value)}::bigint[]) room (id),
         lateral (
           select {sleeper_columns}, array_agg({night_number}) as nights
@@ -65,15 +65,15 @@ fn spans_around(nights: [Night], reach: Int) -> List<(Night, Night)> {
 }
 
 // The nights that one worker has in one room, with the same hours.
-data Sleepers is Row { room_id: RoomId?, worker: Sleeper, nights: List<Night> }
+data NightsInRoom is Row { room_id: RoomId?, worker: Sleeper, nights: List<Night> }
 
-fn make_calendars(turn: Turn, rooms: [Room], found: [Sleepers]) -> List<Calendar> {
+fn make_calendars(turn: Turn, rooms: [Room], found: [NightsInRoom]) -> List<Calendar> {
   // Past and closed nights go in first, as they are, since they aren't judged against each other.
   var settled = Map<RoomId?, Map<Night, Sleeper>>()
-  for sleepers in found {
-    for night in sleepers.nights {
-      if camp.is_settled(turn.now, night, sleepers.worker.check_in_hour) {
-        settled.get_or_insert(sleepers.room_id, Map())[night] = sleepers.worker
+  for held in found {
+    for night in held.nights {
+      if camp.is_settled(turn.now, night, held.worker.check_in_hour) {
+        settled.get_or_insert(held.room_id, Map())[night] = held.worker
       }
     }
   }
@@ -84,12 +84,12 @@ fn make_calendars(turn: Turn, rooms: [Room], found: [Sleepers]) -> List<Calendar
     calendars[id] = Calendar(id, room.cleaning(), settled.swap_remove(id) else Map())
   }
 
-  for sleepers in found {
-    edit calendar = calendars.get(sleepers.room_id else panic("only rooms were asked for"))
+  for held in found {
+    edit calendar = calendars.get(held.room_id else panic("only rooms were asked for"))
       else panic("only these rooms were asked for")
-    for night in sleepers.nights {
-      if not camp.is_settled(turn.now, night, sleepers.worker.check_in_hour)
-          and not calendar.book(sleepers.worker, night) {
+    for night in held.nights {
+      if not camp.is_settled(turn.now, night, held.worker.check_in_hour)
+          and not calendar.book(held.worker, night) {
         panic("the database keeps workers apart")
       }
     }

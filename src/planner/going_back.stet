@@ -11,13 +11,11 @@ fn bring_back_regulars(edit tx: Tx, turn: Turn, freed: [RoomId]) -> List<RoomId>
   displaced = open_collisions(turn).where("regular_room_id = any({room_ids})")
 
   // Nobody waits for any of the others, so once one has been passed over, it can be left out.
-  var chosen = List<Displaced>(), after = 0
-  loop {
-    page = load_page(edit tx, displaced, after)
+  var chosen = List<Displaced>(), pages = Pages {}
+  while not pages.is_done {
+    page = pages.load_next(edit tx, displaced)
     hopeful = blockers + (chosen + page).filter(booking => not is_blocker.has(booking.id))
     chosen = choose_returning(edit tx, turn, hopeful.sorted_by(booking => booking.id))
-    if page.size < page_size { break }
-    after = page[page_size - 1].id
   }
 
   if chosen.is_empty() { return copy freed }

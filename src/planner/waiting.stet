@@ -6,7 +6,7 @@ part of planner
 data Changed {
   worker_id: WorkerId? = none,
   waits_with_new_hours: Bool = false,
-  collisions: List<Night> = [],
+  unbooked: List<Night> = [],
 }
 
 // A worker with new hours may now fit any room that's cleaned in hours, so they alone are offered
@@ -25,14 +25,14 @@ fn lend_to_waiting(edit tx: Tx, turn: Turn, room_ids: [RoomId], changed: Changed
   }
 
   rooms = load_rooms_to_lend(edit tx, turn, offered)
-  var calendars = load_calendars(edit tx, turn, rooms, wanted + changed.collisions)
-  var moves = Map<RoomId, List<Int>>(), after = 0
-  loop {
+  var calendars = load_calendars(edit tx, turn, rooms, wanted + changed.unbooked)
+  var moves = Map<RoomId, List<Int>>(), pages = Pages {}
+  while not pages.is_done {
     vacancies = Vacancies(calendars, Set.of(room_ids), wanted)
     hopeful = waiting.where(
       "night = any({dates(vacancies.nights.keys())}::date[]) or worker_id = {with_new_hours}"
     )
-    page = load_page(edit tx, hopeful, after)
+    page = pages.load_next(edit tx, hopeful)
     for chunk in page.chunks_by(booking => booking.worker) {
       worker = chunk[0].worker
       bookings = chunk.filter(booking => {
@@ -43,15 +43,12 @@ fn lend_to_waiting(edit tx: Tx, turn: Turn, room_ids: [RoomId], changed: Changed
       if bookings.is_empty() { continue }
 
       var awaited = load_awaited(edit tx, turn, bookings[0].id)
-      if worker.worker_id == changed.worker_id { awaited.extend(changed.collisions) }
+      if worker.worker_id == changed.worker_id { awaited.extend(changed.unbooked) }
       nights = bookings.map(booking => booking.night)
       for at, lent in lending.lend(edit calendars, edit loans, worker, nights, awaited) {
         if lent is some(room_id) { moves.get_or_insert(room_id, []).push(bookings[at].id) }
       }
     }
-
-    if page.size < page_size { break }
-    after = page[page_size - 1].id
   }
 
   for room_id, ids in moves { move_bookings(edit tx, turn, ids, room_id) }
@@ -62,7 +59,7 @@ fn waiting_bookings(turn: Turn) -> sql.Rows<Bookings> {
   open_collisions(turn).where("room_id is null")
 }
 
-fn is_waiting(edit tx: Tx, turn: Turn, worker: Subject) -> Bool {
+fn is_waiting(edit tx: Tx, turn: Turn, worker: ScheduledWorker) -> Bool {
   waiting =
     waiting_bookings(turn).where("employer_id = {worker.employer_id} and worker_id = {worker.id}")
   tx.one<Int>("select id from {waiting} limit 1") is not none
