@@ -16,7 +16,12 @@ import ./lending { Loans, Vacancies }
 import ./returning { Displaced }
 import ./schedule { Night, Schedule }
 
-part planner/own_nights, planner/going_back, planner/waiting, planner/calendars, planner/bookings
+part planner/own_nights
+part planner/going_back
+part planner/waiting
+part planner/offer
+part planner/calendars
+part planner/bookings
 
 // For the routes that call this module. A search for temporary rooms may load two years of every
 // room's calendar. Changes take turns, so only one request uses this much at a time.
@@ -66,7 +71,7 @@ pub fn fill_rooms(edit tx: Tx, turn: Turn, room_ids: [RoomId]) {
 
 // Lends these rooms for any collisions that have no room yet.
 pub fn offer_to_waiting(edit tx: Tx, turn: Turn, room_ids: [RoomId]) {
-  _ = lend_to_waiting(edit tx, turn, room_ids, Changed {})
+  _ = lend_to_waiting(edit tx, turn, Offer { freed: copy room_ids }, UnbookedNights {})
 }
 
 // Fills every room, if a migration has asked for that and no copy of the server has done it yet.
@@ -94,16 +99,16 @@ fn hand_out_rooms(
   has_new_hours: Bool,
 ) {
   vacated = bring_back_regulars(edit tx, turn, freed)
-  if worker.regular_room_id is some(room_id) {
-    unbooked = book_regular_room(edit tx, turn, worker, room_id, nights)
-    waits_with_new_hours = has_new_hours and is_waiting(edit tx, turn, worker)
-    changed = Changed { worker_id: worker.id, waits_with_new_hours, unbooked }
-    loans = lend_to_waiting(edit tx, turn, vacated, changed)
-    book_temporary_rooms(edit tx, turn, worker, unbooked, loans)
-  } else {
+  room_id = worker.regular_room_id else {
     offer_to_waiting(edit tx, turn, vacated)
 
     // A worker isn't housed until the manager has given them a room.
     insert_bookings(edit tx, turn, worker, nights, _ => none)
+    return
   }
+
+  unbooked = book_regular_room(edit tx, turn, worker, room_id, nights)
+  offer = make_offer(edit tx, turn, vacated, worker, has_new_hours)
+  loans = lend_to_waiting(edit tx, turn, offer, unbooked)
+  book_temporary_rooms(edit tx, turn, worker, unbooked.nights, loans)
 }

@@ -73,14 +73,16 @@ fn find_new_nights(
   wanted.filter(night => not booked.has(night))
 }
 
-// Returns the nights that it couldn't book.
+// The changed worker's new nights that didn't fit their regular room, and are still to be lent one.
+data UnbookedNights { worker_id: WorkerId? = none, nights: List<Night> = [] }
+
 fn book_regular_room(
   edit tx: Tx,
   turn: Turn,
   worker: ScheduledWorker,
   room_id: RoomId,
   nights: [Night],
-) -> List<Night> {
+) -> UnbookedNights {
   var calendar = load_calendar(edit tx, turn, room_id, nights)
   var booked = List<Night>(), unbooked = List<Night>()
   for night in nights {
@@ -88,7 +90,7 @@ fn book_regular_room(
   }
 
   insert_bookings(edit tx, turn, worker, booked, _ => room_id)
-  unbooked
+  UnbookedNights { worker_id: worker.id, nights: unbooked }
 }
 
 fn book_temporary_rooms(

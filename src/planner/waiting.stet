@@ -1,49 +1,28 @@
 // Lends rooms for the nights that have none. lending.stet chooses each room.
 part of planner
 
-// The worker whose schedule or room has changed, if any, and their new nights that are still to be
-// lent a room.
-data Changed {
-  worker_id: WorkerId? = none,
-  waits_with_new_hours: Bool = false,
-  unbooked: List<Night> = [],
-}
-
-// A worker with new hours may now fit any room that's cleaned in hours, so they alone are offered
-// those too.
-fn lend_to_waiting(edit tx: Tx, turn: Turn, room_ids: [RoomId], changed: Changed) -> Loans {
+// Lends the rooms on offer for the waiting nights that fit them. The `unbooked` nights get none
+// yet, but count as part of their worker's stay when a room is chosen for the rest of it.
+fn lend_to_waiting(edit tx: Tx, turn: Turn, offer: Offer, unbooked: UnbookedNights) -> Loans {
   var loans = Loans()
-  if room_ids.is_empty() { return loans }
+  if offer.freed.is_empty() { return loans }
   waiting = waiting_bookings(turn)
   wanted = tx.all<Night>("select {night_number} from {waiting} group by night")
   if wanted.is_empty() { return loans }
 
-  with_new_hours = if changed.waits_with_new_hours { changed.worker_id } else { none }
-  var offered = access.rooms().where("id = any({room_ids})")
-  if changed.waits_with_new_hours {
-    offered = access.rooms().where("id = any({room_ids}) or cleaning_hours is not null")
-  }
-
-  rooms = load_rooms_to_lend(edit tx, turn, offered)
-  var calendars = load_calendars(edit tx, turn, rooms, wanted + changed.unbooked)
+  rooms = load_rooms_to_lend(edit tx, turn, offer.rooms())
+  var calendars = load_calendars(edit tx, turn, rooms, wanted + unbooked.nights)
   var moves = Map<RoomId, List<Int>>(), pages = Pages {}
   while not pages.is_done {
-    vacancies = Vacancies(calendars, Set.of(room_ids), wanted)
-    hopeful = waiting.where(
-      "night = any({dates(vacancies.nights.keys())}::date[]) or worker_id = {with_new_hours}"
-    )
-    page = pages.load_next(edit tx, hopeful)
+    vacancies = Vacancies(calendars, Set.of(offer.freed), wanted)
+    page = pages.load_next(edit tx, waiting.where(offer.is_worth_loading(vacancies)))
     for chunk in page.chunks_by(booking => booking.worker) {
-      worker = chunk[0].worker
-      bookings = chunk.filter(booking => {
-        worker.worker_id == with_new_hours
-          or vacancies.has_room_for(calendars, worker, booking.night)
-      })
-
+      bookings = chunk.filter(booking => offer.is_worth_trying(booking, vacancies, calendars))
       if bookings.is_empty() { continue }
 
+      worker = chunk[0].worker
       var awaited = load_awaited(edit tx, turn, bookings[0].id)
-      if worker.worker_id == changed.worker_id { awaited.extend(changed.unbooked) }
+      if worker.worker_id == unbooked.worker_id { awaited.extend(unbooked.nights) }
       nights = bookings.map(booking => booking.night)
       for at, lent in lending.lend(edit calendars, edit loans, worker, nights, awaited) {
         if lent is some(room_id) { moves.get_or_insert(room_id, []).push(bookings[at].id) }
