@@ -1,9 +1,62 @@
 // The tables, and the rules that the database keeps for every route.
+//
+// This comment lists what's in force today, and database.tests compares its names and columns with
+// a real database's. The steps below are how the database got there. For the SQL of a rule or a
+// trigger, find the last step that makes it.
+//
+// ## Tables
+// - room (id, name, cleaning_nights, name_key, cleaning_hours): It has 1 to 7 cleaning nights or 1
+//   to 12 cleaning hours, and not both (`one_kind_of_cleaning`). Its name is unique.
+// - employer (id, name, nightly_rate, token_hash): The rate is that of its open nights. Its name is
+//   unique.
+// - worker (id, employer_id, name, schedule, regular_room_id): The schedule is JSON, and an older
+//   one has no hours.
+// - booking (id, employer_id, worker_id, night, regular_room_id, room_id, check_in_hour,
+//   check_out_hour, late_rate): One night of one worker. `regular_room_id` is their regular room as
+//   of that night, and `room_id` is where they sleep. The ids give the order of booking. A worker
+//   has one a night (`one_booking_a_night`), a room has one a night (`one_worker_a_night`), and
+//   the hours are those that a schedule may have (`hours_are_in_range`).
+// - former_rate (employer_id, last_night, nightly_rate, last_hour): A rate that was replaced, with
+//   the last closing time that had come by then.
+// - pending_repair (id): While it has a row, the server puts every room right before it answers.
+//
+// Foreign keys stop a room from being removed while a worker or a booking has it. The server
+// library has tables of its own, for migrations, rules and idempotency keys.
+//
+// ## Rules on bookings
+// - new_booking_leaves_cleaning_gap_2: A new night isn't too near another worker's in its room.
+// - moved_booking_leaves_cleaning_gap_2: Nor is one that has been moved, or given other hours.
+// - nobody_is_put_out_2: A booking only moves into its first room or back to its regular one. Or
+//   it stays where it is, and takes the hours of its own worker's schedule.
+// - only_own_change_drops_booking_2: A booking that has a regular room only goes once its worker's
+//   schedule lacks that night, or has other hours while the night has a room, or their regular room
+//   has changed.
+// - closed_night_is_not_changed_2: From its check-in hour, or 18:00 if that's earlier, a night that
+//   has a room stays as it is.
+// - closed_night_is_not_removed_2: Nor does such a night go.
+// - past_night_is_not_added: No night is booked once its date has passed.
+// - past_night_is_not_changed: Nor is one changed then, even if it has no room.
+// - past_night_is_not_removed: Nor does one go.
+//
+// ## Rules on rooms and rates
+// - new_room_has_its_own_name: A new room's `name_key` isn't empty, or another room's.
+// - new_cleaning_fits_open_nights_2: A room's new cleaning leaves time before every open night.
+// - former_rate_is_not_changed: A former rate is never changed.
+// - former_rate_is_not_removed: Nor is one removed.
+//
+// ## Triggers
+// - set_name_key: Keeps a room's `name_key`, which is its name with A to Z in lower case and no
+//   white space.
+// - keep_former_rate: When an employer's rate changes, adds the old one to `former_rate`. If it
+//   changes again before the next closing time, the rate in between isn't kept.
+// - set_late_rate: When a change closes a night at once, saves its employer's rate in `late_rate`.
 import server/db
 import server/db_rules
 import server/idempotency_sql
 
-// This is part of two steps below, so it can't be edited either.
+// Each of these four conditions is part of two steps below, so it can't be edited either.
+
+// Only rules that have been dropped use this.
 const leaves_cleaning_gap: Literal = """
   not exists (
     select 1 from room join booking other on other.room_id = room.id
@@ -11,8 +64,8 @@ const leaves_cleaning_gap: Literal = """
       and other.night between new.night - room.cleaning_nights and new.night + room.cleaning_nights)
   """
 
-// This replaces it, and is part of two steps too. A booking may take new hours and then leave its
-// room to someone else in the same change, so it's only judged in the room where it ends up.
+// A booking may take new hours and then leave its room to someone else in the same change, so it's
+// only judged in the room where it ends up.
 const leaves_cleaning_time: Literal = """
   not exists (
     select 1 from room join booking other on other.room_id = room.id
@@ -28,13 +81,12 @@ const leaves_cleaning_time: Literal = """
         select 1 from booking latest where latest.room_id = room.id and latest.id = new.id))
   """
 
-// From 18:00 on its own date, a night that has a room is closed. This is part of two steps too.
+// Only rules that have been dropped use this. They're from when every night closed at 18:00.
 const is_not_closed: Literal = """
   old.room_id is null or (now() at time zone 'America/Edmonton') < old.night + time '18:00'
   """
 
-// This replaces it, since a night now closes at its check-in hour if that's earlier. It's part of
-// two steps too.
+// A night that has a room closes at its check-in hour, or at 18:00 if that's earlier.
 const is_before_closing: Literal = """
   old.room_id is null
     or (now() at time zone 'America/Edmonton') < old.night + least(old.check_in_hour, 18) * interval '1 hour'
@@ -43,7 +95,7 @@ const is_before_closing: Literal = """
 pub type Migrations {}
 
 // At startup the server runs any of these that it hasn't run before. To change a table, add a step
-// at the end, and never edit one that has run.
+// at the end, and never edit one that has run. A rule that's replaced needs a new name.
 pub Migrations is db.Schema {
   steps = [
     db.app_id("d1d9074a674015a4"),
@@ -92,8 +144,6 @@ pub Migrations is db.Schema {
         create index booking_by_night on booking (night, worker_id)
         """,
     ),
-    // regular_room_id is the worker's regular room as of that night, and room_id is where they
-    // sleep.
     db.step(
       "give_bookings_rooms",
       """
@@ -105,6 +155,7 @@ pub Migrations is db.Schema {
           add constraint one_worker_a_night unique (room_id, night)
         """,
     ),
+    // These two are dropped below, for rules of the same names with _2.
     db_rules.on_insert("new_booking_leaves_cleaning_gap", "booking", leaves_cleaning_gap),
     db_rules.on_update("moved_booking_leaves_cleaning_gap", "booking", leaves_cleaning_gap),
     db.step(
@@ -116,7 +167,7 @@ pub Migrations is db.Schema {
           where room_id is distinct from regular_room_id
         """,
     ),
-    // A booking only ever moves into its first room or back to its regular one.
+    // This is dropped below, for nobody_is_put_out_2.
     db_rules.on_update(
       "nobody_is_put_out",
       "booking",
@@ -143,9 +194,7 @@ pub Migrations is db.Schema {
       "booking",
       "old.night >= (now() at time zone 'America/Edmonton')::date",
     ),
-    // Deleting a booking would get around nobody_is_put_out. So one may go only if its own worker's
-    // schedule no longer has that night, or their regular room has changed, or they had none. A
-    // schedule may have dates in the year 0, which Postgres calls 1 BC.
+    // This is dropped below, for only_own_change_drops_booking_2.
     db_rules.on_delete(
       "only_own_change_drops_booking",
       "booking",
@@ -166,15 +215,15 @@ pub Migrations is db.Schema {
                 and (old.night - rotation.first_night) % rotation.cycle < rotation.nights_on)))
         """,
     ),
-    // Bills are worked out from the rate, so a new one would change those of past months.
+    // This is dropped below. A rate may change, since former_rate keeps the old one.
     db_rules.on_update("nightly_rate_is_fixed", "employer", "new.nightly_rate = old.nightly_rate"),
-    // The gap is only checked when a booking is written, so a longer one wouldn't be kept.
+    // This is dropped below. A cleaning may change, if new_cleaning_fits_open_nights_2 allows it.
     db_rules.on_update(
       "cleaning_nights_are_fixed",
       "room",
       "new.cleaning_nights = old.cleaning_nights",
     ),
-    // Two workers may trade rooms in one statement, so this is now checked when a statement ends,
+    // Two workers may trade rooms in one statement, so this is checked when a statement ends,
     // and not after each row.
     db.step(
       "index_sleepers",
@@ -187,6 +236,7 @@ pub Migrations is db.Schema {
           add constraint one_worker_a_night unique using index sleeper deferrable
         """,
     ).ignorable(),
+    // These two are dropped below, for rules of the same names with _2.
     db_rules.on_update("closed_night_is_not_changed", "booking", is_not_closed),
     db_rules.on_delete("closed_night_is_not_removed", "booking", is_not_closed),
     // A name's key has A to Z in lower case, and none of Unicode's white space. A trigger keeps it,
@@ -230,8 +280,7 @@ pub Migrations is db.Schema {
         """,
     ),
     db.step("validate_hours", "alter table booking validate constraint hours_are_in_range"),
-    // A rule that's replaced needs a new name. Now a booking may also take the hours of its own
-    // worker's schedule, if it stays where it is. An older schedule has no hours in its JSON.
+    // An older schedule has no hours in its JSON.
     db_rules.on_update(
       "nobody_is_put_out_2",
       "booking",
@@ -264,7 +313,8 @@ pub Migrations is db.Schema {
     db_rules.on_update("moved_booking_leaves_cleaning_gap_2", "booking", leaves_cleaning_time),
     db_rules.drop("new_booking_leaves_cleaning_gap"),
     db_rules.drop("moved_booking_leaves_cleaning_gap"),
-    // Now a booking may also go if it has a room, and its own worker's hours have changed.
+    // Without this, deleting a booking would get around nobody_is_put_out_2. A schedule may have
+    // dates in the year 0, which Postgres calls 1 BC.
     db_rules.on_delete(
       "only_own_change_drops_booking_2",
       "booking",
@@ -289,8 +339,7 @@ pub Migrations is db.Schema {
         """,
     ),
     db_rules.drop("only_own_change_drops_booking"),
-    // A room's cleaning may now change, if it leaves time around every open night. Like the server,
-    // this doesn't go by when the transaction began, since a night may close while that waits.
+    // This is dropped below, for new_cleaning_fits_open_nights_2.
     db_rules.on_update(
       "new_cleaning_fits_open_nights",
       "room",
@@ -306,8 +355,8 @@ pub Migrations is db.Schema {
         """,
     ),
     db_rules.drop("cleaning_nights_are_fixed"),
-    // A rate may now change, since the old one is kept for the nights whose 18:00 has come. If it
-    // changes again before the next 18:00, no night began at the rate in between.
+    // give_former_rates_hours replaces this table's key and its trigger's function, which are from
+    // when every night closed at 18:00. The step after that one drops last_evening.
     db.step(
       "keep_former_rates",
       """
@@ -329,8 +378,9 @@ pub Migrations is db.Schema {
     db_rules.on_update("former_rate_is_not_changed", "former_rate", "false"),
     db_rules.on_delete("former_rate_is_not_removed", "former_rate", "false"),
     db_rules.drop("nightly_rate_is_fixed"),
-    // A night that gets its room after 18:00 closes then, and the rate may have changed since. So
-    // it has a rate of its own, which the rules on closed and past nights keep as it is.
+    // A night that gets its room after its closing time closes then, and the rate may have changed
+    // since. So it has a rate of its own, which the rules on closed and past nights keep as it is.
+    // give_early_nights_late_rates replaces this trigger, and keeps its function.
     db.step(
       "give_late_nights_rates",
       """
@@ -344,7 +394,7 @@ pub Migrations is db.Schema {
           execute function set_late_rate()
         """,
     ),
-    // Nights now close at each hour from noon to 18:00, so a former rate ends at the last of those
+    // Nights close at each hour from noon to 18:00, so a former rate ends at the last of those
     // that had come. One that was already kept ended at 18:00, so no night's price changes.
     db.step(
       "give_former_rates_hours",
@@ -379,6 +429,8 @@ pub Migrations is db.Schema {
     db_rules.on_delete("closed_night_is_not_removed_2", "booking", is_before_closing),
     db_rules.drop("closed_night_is_not_changed"),
     db_rules.drop("closed_night_is_not_removed"),
+    // Like the server, this doesn't go by when the transaction began, since a night may close while
+    // that waits.
     db_rules.on_update(
       "new_cleaning_fits_open_nights_2",
       "room",

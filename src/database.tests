@@ -1,4 +1,4 @@
-// No route should ever send these writes, so they go straight to the database.
+// No route should ever send the writes in these tests, so they go straight to the database.
 import keys
 import sql
 import server/scenarios
@@ -271,5 +271,31 @@ test "the database refuses to remove a room that a worker or a night has" {
     expect is_transaction_refused_by("booking_room_id_fkey", [move(2, 5, room: 2), remove])
     expect is_transaction_refused_by("booking_regular_room_id_fkey", [wait_for_it, remove])
     run_sql(remove)
+  })
+}
+
+// ## The list of what's in force
+
+const source: Str = embed "database.stet"
+
+// What comes before the colon in each item of the file's first comment.
+fn listed_as_in_force() -> List<Text> {
+  (comment, _) = source.cut_text("\nimport ")
+  items = comment.replace("\n//   ", " ").split_text("\n// - ")
+  items[1..].map(item => copy item.split_text(":")[0])
+}
+
+test "database.stet lists just the tables, columns, rules and triggers that are in force" {
+  with_server(() => {
+    // The server library's names begin with st_, apart from its table of idempotency keys.
+    found = test_db.rows("""
+      select table_name || ' (' || string_agg(column_name, ', ' order by ordinal_position) || ')'
+      from information_schema.columns
+      where table_schema = 'public' and table_name !~ '^st_' and table_name <> 'acted_once'
+      group by table_name
+      union select substring(tgname from '^st_rule_(.*)_[0-9]+$') from pg_trigger where tgname ~ '^st_rule_'
+      union select tgname::text from pg_trigger where not tgisinternal and tgname !~ '^st_'
+      """)
+    expect listed_as_in_force().sorted() == found.filter_map(row => copy row[0]).sorted()
   })
 }
