@@ -6,20 +6,16 @@ ports, and DATABASE_URL to an empty database.
 """
 import resource
 import sys
-from datetime import date, timedelta
 from pathlib import Path
 
 sys.path.insert(0, str(Path(__file__).resolve().parent.parent / "test"))
-from full_camp import MANAGER, call, main, sql
+from harness import MANAGER, Camp, add_room, call, lent, move, run, sql
 
 
-class Camp:
+class LargestCamp(Camp):
     def __init__(self, rooms, workers, has_room):
         """`workers` gives worker n's regular room and rotation, and `has_room` the days that they have it."""
-        # This is tomorrow, so that midnight can pass while the script runs.
-        self.start = date.fromisoformat(sql("select (now() at time zone 'America/Edmonton')::date + 1"))
-        call(MANAGER, "POST", "/employers", {"name": "Acme", "nightly_rate": 185})
-        self.acme = call(MANAGER, "POST", "/employers/1/token", {})["token"]
+        super().__init__(last_day=729)
         plan = f"(select n, {workers} from generate_series(1, 20000) n) plan (id, room, began, nights_on, nights_off)"
         sql(f"""
             insert into room (name, cleaning_nights, cleaning_hours) {rooms};
@@ -42,29 +38,9 @@ class Camp:
                 order by id, day""")
         sql("alter table booking enable trigger user; analyze room, worker, booking")
 
-    def rotate(self, worker, began, on, off, **hours):
-        rotation = {"first_night": str(self.start + timedelta(began)), "last_night": str(self.start + timedelta(729))}
-        body = {"rotations": [{**rotation, "nights_on": on, "nights_off": off}], "extra_nights": [], **hours}
-        return lent(call(self.acme, "PUT", f"/workers/{worker}/schedule", body))
-
     def is_before(self, hour):
         """Whether that hour is still to come, on the day before the start."""
         return sql(f"select now() at time zone 'America/Edmonton' < date '{self.start}' - 1 + interval '{hour} hours'") == "t"
-
-    def sleepers(self, room):
-        nights = call(MANAGER, "GET", f"/nights?from={self.start}&room_id={room}")["items"]
-        return [night["worker_id"] for night in nights]
-
-    def cancel(self, worker):
-        call(self.acme, "PUT", f"/workers/{worker}/schedule", {"rotations": [], "extra_nights": []})
-
-
-def lent(outcome):
-    return [collision["temporary_room_id"] for collision in outcome["collisions"]]
-
-
-def move(worker, room):
-    return lent(call(MANAGER, "PUT", f"/workers/{worker}/room", {"room_id": room, "allow_collisions": True}))
 
 
 def clean(room, **cleaning):
@@ -78,35 +54,31 @@ def clean_every_room(nights="null", hours="null"):
         alter table room enable trigger user""")
 
 
-def add_room():
-    return call(MANAGER, "POST", "/rooms", {"name": "New", "cleaning_hours": 4})["id"]
-
-
 def check_spare():
     """Each worker but the last has a room of their own, and room 20,000 is spare."""
-    camp = Camp(
+    camp = LargestCamp(
         rooms="select n, 1, null from generate_series(1, 20000) n",
         workers="""least(n, 19999), case when n < 19999 then -(n % 21) else 0 end,
             case n when 19999 then 21 when 20000 then 0 else 14 end, 7""",
         has_room="true",
     )
-    assert camp.rotate(20000, 0, 1, 0) == [20000] * 600
+    assert lent(camp.rotate(20000, 0, 1, 0)) == [20000] * 600
     camp.cancel(20000)
     clean(1, cleaning_nights=2)
-    assert camp.rotate(20000, 0, 14, 7) == [20000] * 400
+    assert lent(camp.rotate(20000, 0, 14, 7)) == [20000] * 400
     camp.cancel(20000)
     clean(1, cleaning_nights=3)
-    assert move(5, 26) == [5] * (486 if camp.is_before(18) else 485)
+    assert lent(move(5, 26)) == [5] * (486 if camp.is_before(18) else 485)
     assert move(5, 5) == []
 
     for cleaning, collisions in [({"nights": 7}, 730), ({"hours": 12}, 600), ({"hours": 4}, 548)]:
         clean_every_room(**cleaning)
-        assert camp.rotate(20000, 0, 1, 0) == [20000] * collisions
+        assert lent(camp.rotate(20000, 0, 1, 0)) == [20000] * collisions
         camp.cancel(20000)
 
     # Without the spare, the stay is made up of other workers' nights off.
     call(MANAGER, "DELETE", "/rooms/20000")
-    rooms = camp.rotate(20000, 0, 1, 0)
+    rooms = lent(camp.rotate(20000, 0, 1, 0))
     assert len(rooms) == 548 and None not in rooms
 
     # A later check-out also costs the last of each 7 nights that the regular room is free.
@@ -115,18 +87,19 @@ def check_spare():
 
 def check_full():
     """Each room has two regulars and is never empty. The second has no room on 7 nights in 21."""
-    camp = Camp(
+    camp = LargestCamp(
         rooms="select n, null, 4 from generate_series(1, 10000) n",
         workers="(n + 1) / 2, -((n + 1) / 2 % 21) - 7 * (1 - n % 2), 14, 7",
         has_room="id % 2 = 1 or (day - began) % 21 < 7",
     )
-    assert camp.rotate(2, -8, 14, 7, check_in_hour=20) == [None] * (245 if camp.is_before(24) else 244)
+    assert lent(camp.rotate(2, -8, 14, 7, check_in_hour=20)) == [None] * (245 if camp.is_before(24) else 244)
     assert call(camp.acme, "GET", "/workers/2/schedule")["check_in_hour"] == 20
 
     clean(1, cleaning_hours=1)
 
     # Each night of a new room goes to the first of those who are waiting for it.
-    assert camp.sleepers(add_room()) == [next(2 * r for r in range(1, 22) if (day + r) % 21 < 7) for day in range(730)]
+    new = add_room("New", cleaning_hours=4)
+    assert camp.sleepers(new) == [next(2 * r for r in range(1, 22) if (day + r) % 21 < 7) for day in range(730)]
     assert len(move(19999, 2)) > 480
     assert set(camp.sleepers(10000)) > {20000}
     call(MANAGER, "DELETE", "/workers/19997/room")
@@ -135,21 +108,21 @@ def check_full():
 
 def check_crowded():
     """Everyone wants the only room on the same nights."""
-    camp = Camp(rooms="values ('A', 1, null::int)", workers="1, 0, 14, 7", has_room="id = 1")
+    camp = LargestCamp(rooms="values ('A', 1, null::int)", workers="1, 0, 14, 7", has_room="id = 1")
     camp.cancel(1)
     assert camp.sleepers(1) == [2] * 490
-    assert camp.sleepers(add_room()) == [3] * 490
+    assert camp.sleepers(add_room("New", cleaning_hours=4)) == [3] * 490
     clean(1, cleaning_hours=4)
     assert camp.rotate(2, 0, 7, 14) == []
     assert set(camp.sleepers(1)) == {2, 3}
-    assert camp.rotate(20000, 0, 14, 7, check_in_hour=20) == [None] * 490
+    assert lent(camp.rotate(20000, 0, 14, 7, check_in_hour=20)) == [None] * 490
 
 
 CAMPS = {"spare": check_spare, "full": check_full, "crowded": check_crowded}
 
 if len(sys.argv) != 2 or sys.argv[1] not in CAMPS:
     sys.exit(f"Name one of: {', '.join(CAMPS)}")
-main(CAMPS[sys.argv[1]])
+run(CAMPS[sys.argv[1]])
 
 # A request may use 1 GiB. The servers stay far below that, so it isn't just these changes that fit.
 megabytes = resource.getrusage(resource.RUSAGE_CHILDREN).ru_maxrss >> (20 if sys.platform == "darwin" else 10)
