@@ -22,7 +22,7 @@ None.
 - Tonight can be added until midnight. Until then, a night with no room can be dropped or get one.
 - A rotation may begin in the past, which only sets its rhythm. An extra night can't be added once it has passed. An extra night inside a rotation counts once.
 - A worker's rotations can't overlap, and a schedule reaches at most 731 nights past tonight.
-- A schedule that leaves an hour out gets the default, even if the one that it replaces had another. So do schedules and nights from before there were hours.
+- A night runs from check-in on its date to check-out on the next, in whole hours. A schedule that leaves an hour out gets the default, even if the one that it replaces had another. So do schedules and nights from before there were hours.
 - Changed hours apply to the worker's open nights. One that no longer fits its room is booked again as a new night, even if that worker was there first. The rest keep their rooms and their place in line.
 - Apart from a closed night, a worker with no regular room has no room at all, isn't billed, and has no collisions. `GET /occupancy` counts them in `without_room`.
 
@@ -42,7 +42,7 @@ None.
 - A guest keeps a temporary room even against that room's own regular, if the regular's schedule changes later. Renewing a rotation counts as a change.
 - A waiting night reserves nothing, so a later change may take a free night beside it and keep it out.
 - Space is handed out at once, whether it comes from a dropped or moved night, changed hours, a changed cleaning, a new room or an upgrade. It goes to open nights, tonight's included, in this order. Within each step, the night that was booked first is tried first.
-  1. Workers go back to their regular rooms. Those who have been lent each other's go back together.
+  1. Guests and waiting workers go back to their regular rooms. Those who have been lent each other's go back together.
   2. The changed worker's new nights get their regular room.
   3. Waiting nights are lent rooms. That includes those of a worker whose own hours changed.
   4. The rest of the changed worker's new nights are lent rooms.

@@ -185,7 +185,7 @@ pub fn take_turn(edit tx: Tx) -> Turn {
 }
 
 // Every employer's, since one's change can free a room for another's worker. package.stet lets only
-// planner.stet call this.
+// the planner call this.
 pub fn bookings_for_planner(_: Turn) -> sql.Writable<Bookings, sql.Everyone> {
   Bookings.whole().shared()
 }
