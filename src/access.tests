@@ -70,7 +70,7 @@ test "an employer can't tell another's schedule from any count, list, bill or re
       scenes.put_schedule(bolt, cy, [scenes.stretch(1, 7)])
     })
 
-    scenes.let_pass(24h * 3)
+    scenes.wait_for_time(4, "02:00")
     worlds.also_get([
       "/occupancy?from=2027-03-01&through=2027-03-08",
       "/nights?from=2027-03-01&limit=2",

@@ -192,8 +192,7 @@ test "whatever an older version left, every rule holds by the first answer" (see
     camp.note_settled()
     expected = by_date(camp.lend_rooms(camp.send_all_back(camp.nights)))
 
-    scenarios.wait(24h + 1h * (camp.hour - 2))
-    scenarios.start([])
+    scenes.wait_for_time(camp.today, "{camp.hour}:00")
     expect scenarios.becomes_true(1m, () => manager().get("/healthz").end is :status(200))
     camp.nights = read_nights()
     expect camp.nights == expected
